@@ -1,0 +1,46 @@
+// These tests run the real main on a simulated network and clock.
+import server/scenarios { checkpoint, send_sigterm, write_bytes }
+
+fn with_server(scenario: fn()) {
+  scenarios.run(main, settings: ["--listen", "127.0.0.1:8090"], scenario)
+}
+
+// Sends lines on the named connection, which stays open, and returns what arrives within a second.
+fn ask(lines: Str, connection: Str = "shop") -> Text {
+  write_bytes(connection, "{lines}\n", 1s).bytes().utf8_lossy().trim_suffix("\n")
+}
+
+test "a hoop is a rectangle, an oval or a circle" with scenarios {
+  with_server(() => {
+    expect ask("HOOP RECT 1000 600") == "OK"
+    expect ask("HOOP RECT 1000 600 300") == "OK"
+    expect ask("\nHOOP  OVAL 1000 600\r\nHOOP ROUND 20000") == "OK\nOK"
+    expect ask("HOOP RECT 1000 600 301")
+      == "ERR range the corner's radius must be a whole number from 0 to 300"
+    expect ask("HOOP ROUND 0") == "ERR range a hoop's size must be a whole number from 1 to 20000"
+    expect ask("HOOP HEART 1000").starts_with("ERR usage HOOP ")
+  })
+}
+
+test "a line that isn't a command, or is too long, closes the connection" with scenarios {
+  with_server(() => {
+    unknown = write_bytes("a", "KNIT\nHOOP ROUND 1000\n", 1s)
+    expect unknown.bytes() == "ERR unknown command\n"
+    expect unknown.is_closed()
+
+    long = write_bytes("b", "HOOP {"9".repeat(9000)}\n", 1s)
+    expect long.bytes() == "ERR line a line may have 8192 bytes\n"
+    expect long.is_closed()
+  })
+}
+
+test "a shutdown doesn't wait for an idle client" with scenarios {
+  with_server(() => {
+    expect ask("HOOP ROUND 1000") == "OK"
+    since = checkpoint()
+    send_sigterm()
+    expect since.exit_codes() == [0]
+    elapsed_ms = checkpoint().at - since.at
+    expect elapsed_ms < 1000
+  })
+}

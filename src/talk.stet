@@ -1,0 +1,51 @@
+// Handles one connection, which has a machine of its own.
+import net
+import tasks
+import server/listener { Connection }
+import ./machine { Machine }
+import ./protocol { Command }
+import ./refusal { Refusal }
+
+const max_line_size = 8_192
+
+// A machine is lost with its connection, so a caller may think for a while between commands.
+pub const options: listener.Options = listener.Options {
+  idle_timeout: 15m,
+  read_timeout: 60s,
+  shutdown_timeout: 4s,
+  files_per_connection: 0,
+}
+
+pub fn handle_connection(edit connection: Connection) {
+  var machine = Machine.new()
+
+  // Yielding keeps a caller who sends many commands at once from holding up the others.
+  while tasks.yield_now() {
+    connection.mark_idle()  // A shutdown doesn't wait for a connection that is between requests.
+    line = connection.read_line(max_line_size)
+    if line.trim().is_empty() { continue }
+
+    run(edit machine, protocol.parse_command(line), edit connection) catch Refusal(refusal) {
+      connection.send("{refusal.reply()}\n")
+
+      // The client may be speaking another protocol, so its later lines mustn't run as commands.
+      if refusal is :unknown { return }
+    }
+  }
+}
+
+fn run(edit machine: Machine, command: Command, edit connection: Connection) {
+  match command {
+    :hoop(hoop) => machine.mount_hoop(hoop)
+  }
+
+  connection.send("OK\n")
+}
+
+pub fn send_goodbye(socket: net.Conn, reason: listener.EndReason) {
+  match reason {
+    :full => _ = Net.write(socket, "ERR full the server has no room\n")
+    :too_long => _ = Net.write(socket, "ERR line a line may have {max_line_size} bytes\n")
+    :draining | :idle | :stopped(_) | :closed | :aborted => {}
+  }
+}
