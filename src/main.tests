@@ -22,6 +22,23 @@ test "a hoop is a rectangle, an oval or a circle" with scenarios {
   })
 }
 
+test "a design gets one reply, which names its first bad line" with scenarios {
+  with_server(() => {
+    expect ask("DESIGN\nCOLOR crème\nSTITCH 0 0\n\nJUMP\nTRIM") == ""
+    expect ask("STITCH -100000 100000\nEND") == "OK"
+
+    expect ask("DESIGN\nCOLOR red\nSTITCH 100001 0\nHOOP ROUND 1000\nEND")
+      == "ERR range a coordinate must be a whole number from -100000 to 100000 (line 2 of the design)"
+    expect ask("DESIGN\nSTITCH 0 0\nEND")
+      == "ERR color a COLOR has to come before the first STITCH (line 1 of the design)"
+    expect ask("DESIGN\nCOLOR red\nJUMP 5 5\nEND").starts_with("ERR usage COLOR name | ")
+    expect ask("DESIGN\nEND") == "ERR empty the design has no stitches"
+    for name in ["-", "\u{1b}[31m", "x".repeat(65)] {
+      expect ask("DESIGN\nCOLOR {name}\nEND").starts_with("ERR color a color is ")
+    }
+  })
+}
+
 test "a line that isn't a command, or is too long, closes the connection" with scenarios {
   with_server(() => {
     unknown = write_bytes("a", "KNIT\nHOOP ROUND 1000\n", 1s)

@@ -1,8 +1,10 @@
 // Parses a line into a command. README.md lists the commands.
+import ./design { Color, Instruction }
+import ./geometry { Offset, Reach }
 import ./hoop { Hoop, Oval, Rectangle, Span }
 import ./refusal { Refusal }
 
-pub type Command = | hoop(Hoop)
+pub type Command = hoop(Hoop) | design
 
 pub fn parse_command(line: [u8]) -> Command {
   text = line.utf8() else fail Refusal.unknown
@@ -11,8 +13,25 @@ pub fn parse_command(line: [u8]) -> Command {
   arguments = words[1..]
   match verb {
     "HOOP" => :hoop(parse_hoop(arguments))
+    "DESIGN" => alone(verb, arguments, :design)
     else => fail Refusal.unknown
   }
+}
+
+// Parses one of the lines between DESIGN and END.
+pub fn parse_instruction(line: [u8]) -> Instruction {
+  match line.utf8()?.words().list() else [] {
+    ["STITCH", x, y] => :stitch(parse_offset(x, y))
+    ["COLOR", name] => :color(parse_color(name))
+    ["JUMP"] => :jump
+    ["TRIM"] => :trim
+    else => fail Refusal.usage("COLOR name | STITCH x y | JUMP | TRIM | END")
+  }
+}
+
+fn alone(verb: Str, arguments: [Str], take command: Command) -> Command {
+  if not arguments.is_empty() { fail Refusal.usage(verb) }
+  command
 }
 
 fn parse_hoop(arguments: [Str]) -> Hoop {
@@ -34,6 +53,16 @@ fn parse_rectangle(width_word: Str, height_word: Str, corner_word: Str) -> Hoop 
 }
 
 fn parse_span(word: Str) -> Span { parse_number(word, "a hoop's size", 1, hoop.max_span) }
+
+fn parse_offset(x: Str, y: Str) -> Offset { Offset { x: parse_reach(x), y: parse_reach(y) } }
+
+fn parse_reach(word: Str) -> Reach {
+  parse_number(word, "a coordinate", -geometry.max_reach, geometry.max_reach)
+}
+
+fn parse_color(word: Str) -> Color {
+  Color.of(word) else fail Refusal.bad_color(design.max_color_size)
+}
 
 fn parse_number(word: Str, what: Str, low: Int, high: Int) -> Int {
   claim if succeeds { low <= result <= high }

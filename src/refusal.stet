@@ -1,13 +1,24 @@
 // Why a command was refused. A refused command changes nothing.
-pub type Refusal = unknown | usage(form: Text) | range(what: Text, low: Int, high: Int)
+pub type Refusal =
+  | unknown
+  | usage(form: Text)
+  | range(what: Text, low: Int, high: Int)
+  | bad_color(max_size: Int)
+  | too_many(what: Text, limit: Int)
+  | no_color
+  | empty
+  | in_design(line: Int, problem: Text)
 
 // The first word is for programs, and the rest is for people.
-pub fn Refusal.reply(self) -> Text {
-  reason = match self {
+pub fn Refusal.explain(self) -> Text {
+  match self {
     :unknown => "unknown command"
     :usage(form) => "usage {form}"
     :range(what, low, high) => "range {what} must be a whole number from {low} to {high}"
+    :bad_color(max_size) => "color a color is a printable word of up to {max_size} bytes"
+    :too_many(what, limit) => "limit a job may have {limit} {what}"
+    :no_color => "color a COLOR has to come before the first STITCH"
+    :empty => "empty the design has no stitches"
+    :in_design(line, problem) => "{problem} (line {line} of the design)"
   }
-
-  "ERR {reason}"
 }

@@ -2,6 +2,7 @@
 import net
 import tasks
 import server/listener { Connection }
+import ./design { Design, Draft }
 import ./machine { Machine }
 import ./protocol { Command }
 import ./refusal { Refusal }
@@ -26,7 +27,7 @@ pub fn handle_connection(edit connection: Connection) {
     if line.trim().is_empty() { continue }
 
     run(edit machine, protocol.parse_command(line), edit connection) catch Refusal(refusal) {
-      connection.send("{refusal.reply()}\n")
+      connection.send("ERR {refusal.explain()}\n")
 
       // The client may be speaking another protocol, so its later lines mustn't run as commands.
       if refusal is :unknown { return }
@@ -37,9 +38,29 @@ pub fn handle_connection(edit connection: Connection) {
 fn run(edit machine: Machine, command: Command, edit connection: Connection) {
   match command {
     :hoop(hoop) => machine.mount_hoop(hoop)
+    :design => machine.set_design(read_design(edit connection))
   }
 
   connection.send("OK\n")
+}
+
+// Reads through END even after a bad line, so that the rest isn't taken for commands.
+fn read_design(edit connection: Connection) -> Design {
+  var draft = Draft(), refusal: Refusal? = none, line_number = 0
+  loop {
+    if not tasks.yield_now() { fail listener.EndReason.aborted }
+    line = connection.read_line(max_line_size)
+    line_number += 1
+    if line.trim() == "END" { break }
+    if line.trim().is_empty() or refusal is not none { continue }
+
+    draft.add(protocol.parse_instruction(line)) catch problem {
+      refusal = :in_design(line_number, problem.explain())
+    }
+  }
+
+  if refusal is some(first) { fail first }
+  draft.finish()
 }
 
 pub fn send_goodbye(socket: net.Conn, reason: listener.EndReason) {
