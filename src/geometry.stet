@@ -12,3 +12,15 @@ pub const max_reach = 100_000
 pub type Reach = Int where -max_reach <= it <= max_reach
 
 pub data Offset { x: Reach, y: Reach }
+
+// Whether `whole` is within a half of the fraction.
+pub spec fn is_nearest(whole: Int, numerator: Int, denominator: Int) -> Bool {
+  -denominator <= 2 * (whole * denominator - numerator) <= denominator
+}
+
+pub fn nearest(numerator: Int, denominator: Int) -> Int {
+  require denominator > 0
+  claim is_nearest(result, numerator, denominator)
+
+  (2 * numerator + denominator).floor_div(2 * denominator)
+}

@@ -1,11 +1,19 @@
 // One caller's machine: how it's set up, and what it's sewing.
 import ./design { Design }
 import ./hoop { Hoop }
+import ./placement { Placement }
 
-pub type Machine { hoop: Hoop? = none, design: Design? = none }
+pub type Machine {
+  hoop: Hoop? = none,
+  design: Design? = none,
+  placement: Placement = placement.centered,
+}
 
 pub fn Machine.new() -> Machine { Machine {} }
 
 pub fn Machine.mount_hoop(edit self, hoop: Hoop) { @hoop = hoop }
 
 pub fn Machine.set_design(edit self, take design: Design) { @design = design }
+
+// This replaces the last placement, and doesn't add to it.
+pub fn Machine.place(edit self, placement: Placement) { @placement = placement }

@@ -39,6 +39,20 @@ test "a design gets one reply, which names its first bad line" with scenarios {
   })
 }
 
+test "an angle has up to two decimals" with scenarios {
+  with_server(() => {
+    for angle in ["0", "45", "-22.5", "359.99", "-360"] {
+      expect ask("PLACE 10 -10 {angle}") == "OK"
+    }
+
+    for angle in ["360.01", "1.234", "NaN", "left"] {
+      expect ask("PLACE 0 0 {angle}").starts_with("ERR range an angle ")
+    }
+
+    expect ask("PLACE 0 0") == "ERR usage PLACE x y degrees"
+  })
+}
+
 test "a line that isn't a command, or is too long, closes the connection" with scenarios {
   with_server(() => {
     unknown = write_bytes("a", "KNIT\nHOOP ROUND 1000\n", 1s)

@@ -2,9 +2,10 @@
 import ./design { Color, Instruction }
 import ./geometry { Offset, Reach }
 import ./hoop { Hoop, Oval, Rectangle, Span }
+import ./placement { Degrees, Hundredths, Placement }
 import ./refusal { Refusal }
 
-pub type Command = hoop(Hoop) | design
+pub type Command = hoop(Hoop) | design | place(Placement)
 
 pub fn parse_command(line: [u8]) -> Command {
   text = line.utf8() else fail Refusal.unknown
@@ -14,6 +15,7 @@ pub fn parse_command(line: [u8]) -> Command {
   match verb {
     "HOOP" => :hoop(parse_hoop(arguments))
     "DESIGN" => alone(verb, arguments, :design)
+    "PLACE" => :place(parse_placement(arguments))
     else => fail Refusal.unknown
   }
 }
@@ -53,6 +55,12 @@ fn parse_rectangle(width_word: Str, height_word: Str, corner_word: Str) -> Hoop 
 }
 
 fn parse_span(word: Str) -> Span { parse_number(word, "a hoop's size", 1, hoop.max_span) }
+
+fn parse_placement(arguments: [Str]) -> Placement {
+  [x, y, angle] = arguments else fail Refusal.usage("PLACE x y degrees")
+  degrees = Hundredths.read(angle) else fail Refusal.bad_angle
+  Placement(parse_offset(x, y), Degrees.of(degrees) else fail Refusal.bad_angle)
+}
 
 fn parse_offset(x: Str, y: Str) -> Offset { Offset { x: parse_reach(x), y: parse_reach(y) } }
 

@@ -3,6 +3,7 @@ pub type Refusal =
   | unknown
   | usage(form: Text)
   | range(what: Text, low: Int, high: Int)
+  | bad_angle
   | bad_color(max_size: Int)
   | too_many(what: Text, limit: Int)
   | no_color
@@ -15,6 +16,7 @@ pub fn Refusal.explain(self) -> Text {
     :unknown => "unknown command"
     :usage(form) => "usage {form}"
     :range(what, low, high) => "range {what} must be a whole number from {low} to {high}"
+    :bad_angle => "range an angle must be from -360 to 360, with at most two decimals"
     :bad_color(max_size) => "color a color is a printable word of up to {max_size} bytes"
     :too_many(what, limit) => "limit a job may have {limit} {what}"
     :no_color => "color a COLOR has to come before the first STITCH"

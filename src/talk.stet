@@ -39,6 +39,7 @@ fn run(edit machine: Machine, command: Command, edit connection: Connection) {
   match command {
     :hoop(hoop) => machine.mount_hoop(hoop)
     :design => machine.set_design(read_design(edit connection))
+    :place(placement) => machine.place(placement)
   }
 
   connection.send("OK\n")
