@@ -2,6 +2,8 @@
 import ./design { Design }
 import ./hoop { Hoop }
 import ./placement { Placement }
+import ./plan { Plan }
+import ./refusal { Refusal }
 
 pub type Machine {
   hoop: Hoop? = none,
@@ -17,3 +19,9 @@ pub fn Machine.set_design(edit self, take design: Design) { @design = design }
 
 // This replaces the last placement, and doesn't add to it.
 pub fn Machine.place(edit self, placement: Placement) { @placement = placement }
+
+pub fn Machine.plan(self) -> Plan {
+  hoop = @hoop else fail Refusal.missing("HOOP")
+  design = @design else fail Refusal.missing("DESIGN")
+  Plan(design, @placement, hoop)
+}

@@ -53,6 +53,31 @@ test "an angle has up to two decimals" with scenarios {
   })
 }
 
+test "PLAN lists the placed stitches, or names the one that would hit the hoop" with scenarios {
+  with_server(() => {
+    expect ask("PLAN") == "ERR missing HOOP has to come first"
+    expect ask("HOOP ROUND 1000\nPLAN") == "OK\nERR missing DESIGN has to come first"
+    expect ask("DESIGN\nCOLOR gold\nSTITCH 0 0\nSTITCH 30 0\nEND\nPLACE 100 0 90") == "OK\nOK"
+    expect ask("PLAN") == """
+      OK stitches=2
+      STITCH 1 100 0
+      STITCH 2 100 30
+      END
+      """
+    expect ask("PLACE 460 0 0\nPLAN")
+      == "OK\nERR hoop stitch 2 of the design needs the needle at 490 0"
+  })
+}
+
+test "placing a design many times leaves no trace of the earlier places" with scenarios {
+  with_server(() => {
+    expect ask("HOOP ROUND 1000\nDESIGN\nCOLOR gold\nSTITCH 123 45\nEND") == "OK\nOK"
+    before = ask("PLAN")
+    _ = ask("{"PLACE 1 2 0.7\n".repeat(100)}PLACE 0 0 0")
+    expect ask("PLAN") == before
+  })
+}
+
 test "a line that isn't a command, or is too long, closes the connection" with scenarios {
   with_server(() => {
     unknown = write_bytes("a", "KNIT\nHOOP ROUND 1000\n", 1s)

@@ -5,7 +5,7 @@ import ./hoop { Hoop, Oval, Rectangle, Span }
 import ./placement { Degrees, Hundredths, Placement }
 import ./refusal { Refusal }
 
-pub type Command = hoop(Hoop) | design | place(Placement)
+pub type Command = hoop(Hoop) | design | place(Placement) | plan
 
 pub fn parse_command(line: [u8]) -> Command {
   text = line.utf8() else fail Refusal.unknown
@@ -16,6 +16,7 @@ pub fn parse_command(line: [u8]) -> Command {
     "HOOP" => :hoop(parse_hoop(arguments))
     "DESIGN" => alone(verb, arguments, :design)
     "PLACE" => :place(parse_placement(arguments))
+    "PLAN" => alone(verb, arguments, :plan)
     else => fail Refusal.unknown
   }
 }

@@ -1,3 +1,5 @@
+import ./geometry { Point }
+
 // Why a command was refused. A refused command changes nothing.
 pub type Refusal =
   | unknown
@@ -9,6 +11,8 @@ pub type Refusal =
   | no_color
   | empty
   | in_design(line: Int, problem: Text)
+  | missing(command: Text)
+  | hits_hoop(stitch: Int, at: Point)
 
 // The first word is for programs, and the rest is for people.
 pub fn Refusal.explain(self) -> Text {
@@ -22,5 +26,7 @@ pub fn Refusal.explain(self) -> Text {
     :no_color => "color a COLOR has to come before the first STITCH"
     :empty => "empty the design has no stitches"
     :in_design(line, problem) => "{problem} (line {line} of the design)"
+    :missing(command) => "missing {command} has to come first"
+    :hits_hoop(stitch, at) => "hoop stitch {stitch} of the design needs the needle at {at.x} {at.y}"
   }
 }

@@ -6,8 +6,10 @@ import ./design { Design, Draft }
 import ./machine { Machine }
 import ./protocol { Command }
 import ./refusal { Refusal }
+import ./replies
 
 const max_line_size = 8_192
+const listing_bytes_per_stitch = 64  // This leaves room for the text to grow.
 
 // A machine is lost with its connection, so a caller may think for a while between commands.
 pub const options: listener.Options = listener.Options {
@@ -26,23 +28,36 @@ pub fn handle_connection(edit connection: Connection) {
     line = connection.read_line(max_line_size)
     if line.trim().is_empty() { continue }
 
-    run(edit machine, protocol.parse_command(line), edit connection) catch Refusal(refusal) {
+    var reply = run(
+      edit machine,
+      protocol.parse_command(line),
+      edit connection,
+    ) catch Refusal(refusal) {
       connection.send("ERR {refusal.explain()}\n")
 
       // The client may be speaking another protocol, so its later lines mustn't run as commands.
       if refusal is :unknown { return }
+      continue
     }
+
+    reply.push('\n')
+    connection.send(reply)
   }
 }
 
-fn run(edit machine: Machine, command: Command, edit connection: Connection) {
+fn run(edit machine: Machine, command: Command, edit connection: Connection) -> Text {
   match command {
     :hoop(hoop) => machine.mount_hoop(hoop)
     :design => machine.set_design(read_design(edit connection))
     :place(placement) => machine.place(placement)
+    :plan => {
+      plan = machine.plan()
+      connection.reserve_memory(plan.drops.size * listing_bytes_per_stitch)
+      return replies.plan_listing(plan)
+    }
   }
 
-  connection.send("OK\n")
+  "OK"
 }
 
 // Reads through END even after a bad line, so that the rest isn't taken for commands.
