@@ -13,9 +13,9 @@ pub type Reach = Int where -max_reach <= it <= max_reach
 
 pub data Offset { x: Reach, y: Reach }
 
-// Whether `whole` is within a half of the fraction.
+// Whether `whole` is within a half of the fraction. A tie goes up.
 pub spec fn is_nearest(whole: Int, numerator: Int, denominator: Int) -> Bool {
-  -denominator <= 2 * (whole * denominator - numerator) <= denominator
+  -denominator < 2 * (whole * denominator - numerator) <= denominator
 }
 
 pub fn nearest(numerator: Int, denominator: Int) -> Int {
@@ -23,4 +23,9 @@ pub fn nearest(numerator: Int, denominator: Int) -> Int {
   claim is_nearest(result, numerator, denominator)
 
   (2 * numerator + denominator).floor_div(2 * denominator)
+}
+
+// Whether two points are no more than `limit` apart.
+pub spec fn is_within(a: Point, b: Point, limit: Int) -> Bool {
+  (b.x - a.x) * (b.x - a.x) + (b.y - a.y) * (b.y - a.y) <= limit * limit
 }

@@ -2,13 +2,15 @@
 import ./design { Design }
 import ./hoop { Hoop }
 import ./placement { Placement }
-import ./plan { Plan }
+import ./plan { Limits, Plan }
 import ./refusal { Refusal }
+import ./split { StitchLimit }
 
 pub type Machine {
   hoop: Hoop? = none,
   design: Design? = none,
   placement: Placement = placement.centered,
+  limits: Limits = Limits {},
 }
 
 pub fn Machine.new() -> Machine { Machine {} }
@@ -20,8 +22,10 @@ pub fn Machine.set_design(edit self, take design: Design) { @design = design }
 // This replaces the last placement, and doesn't add to it.
 pub fn Machine.place(edit self, placement: Placement) { @placement = placement }
 
+pub fn Machine.set_max_stitch(edit self, length: StitchLimit) { @limits.max_stitch = length }
+
 pub fn Machine.plan(self) -> Plan {
   hoop = @hoop else fail Refusal.missing("HOOP")
   design = @design else fail Refusal.missing("DESIGN")
-  Plan(design, @placement, hoop)
+  Plan(design, @placement, hoop, @limits)
 }

@@ -78,6 +78,15 @@ test "placing a design many times leaves no trace of the earlier places" with sc
   })
 }
 
+test "stitches are split at 7 mm, or at the length that's set" with scenarios {
+  with_server(() => {
+    expect ask("HOOP ROUND 1000\nDESIGN\nCOLOR gold\nSTITCH 0 0\nSTITCH 140 0\nEND") == "OK\nOK"
+    expect ask("PLAN").contains("STITCH 1 0 0\nSTITCH 2 70 0\nSTITCH 3 140 0\n")
+    expect ask("SET MAX-STITCH 140\nPLAN").contains("STITCH 1 0 0\nSTITCH 2 140 0\n")
+    expect ask("SET MAX-STITCH 1") == "ERR range MAX-STITCH must be a whole number from 2 to 100000"
+  })
+}
+
 test "a line that isn't a command, or is too long, closes the connection" with scenarios {
   with_server(() => {
     unknown = write_bytes("a", "KNIT\nHOOP ROUND 1000\n", 1s)

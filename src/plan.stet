@@ -1,26 +1,43 @@
 // Works out every place where the needle will go down. A Plan can only be made here, and the
 // machine sews nothing else.
-import ./design { Color, Design, Link }
-import ./geometry { Point }
+import ./design { Color, Design, Link, max_stitches }
+import ./geometry { is_within, Point }
 import ./hoop { Hoop, is_safe }
 import ./placement { Placement }
 import ./refusal { Refusal }
+import ./split { StitchLimit }
+
+pub data Limits { max_stitch: StitchLimit = 70 }
 
 // One stroke of the needle, which callers know as a stitch.
 pub data Drop { at: Point, link: Link, block: Size }
 
 pub type Plan {
   pub readonly hoop: Hoop,
+  pub readonly limits: Limits,
   pub readonly drops: List<Drop>,
   pub readonly colors: List<Color>,
 }
   // The needle never goes into the hoop.
   claim every drop in @drops { is_safe(@hoop, drop.at) }
   claim every drop in @drops { drop.block < @colors.size }
-  claim @drops.size > 0
+  claim 0 < @drops.size <= max_stitches
+  claim every index in 1..@drops.size { may_follow(@drops[index - 1], @drops[index], @limits) }
 
-pub fn Plan.new(design: Design, placement: Placement, hoop: Hoop) -> Plan {
-  claim if succeeds { result.hoop == hoop and result.colors == design.colors }
+// No stitch is too long.
+pub spec fn may_follow(before: Drop, drop: Drop, limits: Limits) -> Bool {
+  drop.link is not :sew or is_within(before.at, drop.at, limits.max_stitch)
+}
+
+pub fn Plan.new(
+  design: Design,
+  placement: Placement,
+  hoop: Hoop,
+  limits: Limits = Limits {},
+) -> Plan {
+  claim if succeeds {
+    result.hoop == hoop and result.limits == limits and result.colors == design.colors
+  }
 
   // Every stitch of the design is sewn in its own color, and where it would be if it were the only
   // one.
@@ -34,10 +51,41 @@ pub fn Plan.new(design: Design, placement: Placement, hoop: Hoop) -> Plan {
 
   var drops = List<Drop>()
   for index, stitch in design.stitches {
-    at = placement.locate(stitch.at)
-    if not hoop.has_room_at(at) { fail Refusal.hits_hoop(index + 1, at) }
-    drops.push(Drop { at, link: stitch.link, block: stitch.block })
+    invariant drops.size <= max_stitches and (index == 0 or drops.size > 0)
+    invariant every drop in drops { is_safe(hoop, drop.at) and drop.block < design.colors.size }
+    invariant every next in 1..drops.size { may_follow(drops[next - 1], drops[next], limits) }
+    invariant every done in design.stitches[..index] {
+      any drop in drops {
+        drop.at == placement.locate(done.at) and drop.block == done.block
+      }
+    }
+
+    goal = Drop { at: placement.locate(stitch.at), link: stitch.link, block: stitch.block }
+    check_room(hoop, goal.at, index)
+
+    // Rounding can put a piece's end just outside the line between two safe stitches.
+    steps = route(drops.last(), goal, limits)
+    for step in steps { check_room(hoop, step.at, index) }
+
+    if drops.size + steps.size > max_stitches { fail Refusal.too_many("stitches", max_stitches) }
+    drops.append(steps)
   }
 
-  Plan { hoop, drops, colors: design.colors }
+  Plan { hoop, limits, drops, colors: design.colors }
+}
+
+fn check_room(hoop: Hoop, at: Point, stitch_index: Size) {
+  if not hoop.has_room_at(at) { fail Refusal.hits_hoop(stitch_index + 1, at) }
+}
+
+// The drops that take the needle from `previous` to `goal`.
+fn route(previous: Drop?, goal: Drop, limits: Limits) -> List<Drop> {
+  claim result.size > 0 and result[result.size - 1].at == goal.at
+  claim every drop in result { drop.block == goal.block }
+  claim if previous is some(before) { may_follow(before, result[0], limits) }
+  claim every index in 1..result.size { may_follow(result[index - 1], result[index], limits) }
+
+  before = previous else return [goal]
+  if goal.link is not :sew { return [goal] }
+  split.split(before.at, goal.at, limits.max_stitch).map(at => Drop { ..goal, at })
 }

@@ -1,4 +1,5 @@
 import ./geometry { Offset }
+import ./hoop { Oval }
 import ./samples { design_of, square_hoop }
 
 test "it's the placed design that has to fit, down to its last stitch" {
@@ -10,4 +11,21 @@ test "it's the placed design that has to fit, down to its last stitch" {
 
   turned = Placement(Offset { x: 0, y: 0 }, 45)
   expect Plan(diagonal, turned, square_hoop) fails :hits_hoop(1, Point { x: 14, y: 552 })
+}
+
+test "a stitch is split after it's placed, and a jump isn't split" {
+  line = design_of("COLOR red; STITCH 0 0; STITCH 200 0; JUMP; STITCH 0 0")
+  plan = Plan(line, Placement(Offset { x: 10, y: 0 }, 90), square_hoop)
+  expect plan.drops.map(drop => drop.at.y) == [0, 67, 133, 200, 0]
+  expect plan.drops.all(drop => drop.at.x == 10)
+}
+
+test "a piece that rounds toward the hoop is refused, though both ends of its stitch are safe" {
+  hoop = Hoop.oval(Oval { width: 1000, height: 1000 })
+  edge = design_of("COLOR red; STITCH 342 345; STITCH 345 342")
+  expect Plan(edge, placement.centered, hoop).drops.size == 2
+  expect Plan(edge, placement.centered, hoop, Limits { max_stitch: 3 }) fails :hits_hoop(2, Point {
+    x: 344,
+    y: 344,
+  })
 }

@@ -4,8 +4,9 @@ import ./geometry { Offset, Reach }
 import ./hoop { Hoop, Oval, Rectangle, Span }
 import ./placement { Degrees, Hundredths, Placement }
 import ./refusal { Refusal }
+import ./split { StitchLimit }
 
-pub type Command = hoop(Hoop) | design | place(Placement) | plan
+pub type Command = hoop(Hoop) | design | place(Placement) | max_stitch(StitchLimit) | plan
 
 pub fn parse_command(line: [u8]) -> Command {
   text = line.utf8() else fail Refusal.unknown
@@ -16,6 +17,7 @@ pub fn parse_command(line: [u8]) -> Command {
     "HOOP" => :hoop(parse_hoop(arguments))
     "DESIGN" => alone(verb, arguments, :design)
     "PLACE" => :place(parse_placement(arguments))
+    "SET" => parse_setting(arguments)
     "PLAN" => alone(verb, arguments, :plan)
     else => fail Refusal.unknown
   }
@@ -61,6 +63,14 @@ fn parse_placement(arguments: [Str]) -> Placement {
   [x, y, angle] = arguments else fail Refusal.usage("PLACE x y degrees")
   degrees = Hundredths.read(angle) else fail Refusal.bad_angle
   Placement(parse_offset(x, y), Degrees.of(degrees) else fail Refusal.bad_angle)
+}
+
+fn parse_setting(arguments: [Str]) -> Command {
+  match arguments {
+    ["MAX-STITCH", length] =>
+      :max_stitch(parse_number(length, "MAX-STITCH", split.min_stitch_limit, geometry.max_reach))
+    else => fail Refusal.usage("SET MAX-STITCH length")
+  }
 }
 
 fn parse_offset(x: Str, y: Str) -> Offset { Offset { x: parse_reach(x), y: parse_reach(y) } }

@@ -50,6 +50,7 @@ fn run(edit machine: Machine, command: Command, edit connection: Connection) -> 
     :hoop(hoop) => machine.mount_hoop(hoop)
     :design => machine.set_design(read_design(edit connection))
     :place(placement) => machine.place(placement)
+    :max_stitch(length) => machine.set_max_stitch(length)
     :plan => {
       plan = machine.plan()
       connection.reserve_memory(plan.drops.size * listing_bytes_per_stitch)
