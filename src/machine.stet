@@ -2,7 +2,7 @@
 import ./design { Design }
 import ./hoop { Hoop }
 import ./placement { Placement }
-import ./plan { Limits, Plan }
+import ./plan { JumpLimit, Limits, Plan }
 import ./refusal { Refusal }
 import ./split { StitchLimit }
 
@@ -23,6 +23,8 @@ pub fn Machine.set_design(edit self, take design: Design) { @design = design }
 pub fn Machine.place(edit self, placement: Placement) { @placement = placement }
 
 pub fn Machine.set_max_stitch(edit self, length: StitchLimit) { @limits.max_stitch = length }
+
+pub fn Machine.set_max_jump(edit self, length: JumpLimit) { @limits.max_jump = length }
 
 pub fn Machine.plan(self) -> Plan {
   hoop = @hoop else fail Refusal.missing("HOOP")

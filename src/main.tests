@@ -59,9 +59,10 @@ test "PLAN lists the placed stitches, or names the one that would hit the hoop" 
     expect ask("HOOP ROUND 1000\nPLAN") == "OK\nERR missing DESIGN has to come first"
     expect ask("DESIGN\nCOLOR gold\nSTITCH 0 0\nSTITCH 30 0\nEND\nPLACE 100 0 90") == "OK\nOK"
     expect ask("PLAN") == """
-      OK stitches=2
+      OK stitches=2 trims=1
       STITCH 1 100 0
       STITCH 2 100 30
+      TRIM
       END
       """
     expect ask("PLACE 460 0 0\nPLAN")
@@ -84,6 +85,16 @@ test "stitches are split at 7 mm, or at the length that's set" with scenarios {
     expect ask("PLAN").contains("STITCH 1 0 0\nSTITCH 2 70 0\nSTITCH 3 140 0\n")
     expect ask("SET MAX-STITCH 140\nPLAN").contains("STITCH 1 0 0\nSTITCH 2 140 0\n")
     expect ask("SET MAX-STITCH 1") == "ERR range MAX-STITCH must be a whole number from 2 to 100000"
+  })
+}
+
+test "jumps are trimmed past 3 mm, or past the length that's set" with scenarios {
+  with_server(() => {
+    expect ask("HOOP ROUND 1000\nDESIGN\nCOLOR gold\nSTITCH 0 0\nJUMP\nSTITCH 31 0\nEND")
+      == "OK\nOK"
+    expect ask("PLAN").contains("STITCH 1 0 0\nTRIM\nSTITCH 2 31 0\n")
+    expect ask("SET MAX-JUMP 31\nPLAN").contains("STITCH 1 0 0\nJUMP\nSTITCH 2 31 0\n")
+    expect ask("SET SPEED 800") == "ERR usage SET MAX-STITCH length | MAX-JUMP length"
   })
 }
 

@@ -7,7 +7,9 @@ import ./placement { Placement }
 import ./refusal { Refusal }
 import ./split { StitchLimit }
 
-pub data Limits { max_stitch: StitchLimit = 70 }
+pub type JumpLimit = Int where 0 <= it <= geometry.max_reach
+
+pub data Limits { max_stitch: StitchLimit = 70, max_jump: JumpLimit = 30 }
 
 // One stroke of the needle, which callers know as a stitch.
 pub data Drop { at: Point, link: Link, block: Size }
@@ -24,9 +26,13 @@ pub type Plan {
   claim 0 < @drops.size <= max_stitches
   claim every index in 1..@drops.size { may_follow(@drops[index - 1], @drops[index], @limits) }
 
-// No stitch is too long.
+// No stitch is too long, and no thread is left across a long jump or between two colors.
 pub spec fn may_follow(before: Drop, drop: Drop, limits: Limits) -> Bool {
-  drop.link is not :sew or is_within(before.at, drop.at, limits.max_stitch)
+  match drop.link {
+    :sew => drop.block == before.block and is_within(before.at, drop.at, limits.max_stitch)
+    :jump => drop.block == before.block and is_within(before.at, drop.at, limits.max_jump)
+    :trim => true
+  }
 }
 
 pub fn Plan.new(
@@ -85,7 +91,18 @@ fn route(previous: Drop?, goal: Drop, limits: Limits) -> List<Drop> {
   claim if previous is some(before) { may_follow(before, result[0], limits) }
   claim every index in 1..result.size { may_follow(result[index - 1], result[index], limits) }
 
-  before = previous else return [goal]
+  before = previous else return [Drop { ..goal, link: :trim }]
+  if needs_trim(before, goal, limits) { return [Drop { ..goal, link: :trim }] }
   if goal.link is not :sew { return [goal] }
   split.split(before.at, goal.at, limits.max_stitch).map(at => Drop { ..goal, at })
 }
+
+fn needs_trim(before: Drop, goal: Drop, limits: Limits) -> Bool {
+  x = goal.at.x - before.at.x
+  y = goal.at.y - before.at.y
+  is_long = x * x + y * y > limits.max_jump * limits.max_jump
+  goal.block != before.block or (goal.link is :jump and is_long)
+}
+
+// The first drop's link stands for the trim that ends the job.
+pub fn Plan.trims(self) -> Size { @drops.count(drop => drop.link is :trim) }

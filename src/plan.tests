@@ -29,3 +29,16 @@ test "a piece that rounds toward the hoop is refused, though both ends of its st
     y: 344,
   })
 }
+
+fn links(lines: Str) -> List<Link> {
+  Plan(design_of(lines), placement.centered, square_hoop).drops.map(drop => drop.link)
+}
+
+expect links("COLOR red; STITCH 0 0; JUMP; STITCH 18 24") == [:trim, :jump]
+expect links("COLOR red; STITCH 0 0; JUMP; STITCH 18 25; STITCH 0 0") == [:trim, :trim, :sew]
+expect links("COLOR red; STITCH 0 0; TRIM; STITCH 0 0") == [:trim, :trim]
+
+test "a new color begins with a trim, and isn't sewn from where the last one ended" {
+  expect links("COLOR red; STITCH 0 0; COLOR blue; STITCH 400 0") == [:trim, :trim]
+  expect links("COLOR red; STITCH 0 0; COLOR blue; JUMP; STITCH 1 0") == [:trim, :trim]
+}

@@ -3,10 +3,17 @@ import ./design { Color, Instruction }
 import ./geometry { Offset, Reach }
 import ./hoop { Hoop, Oval, Rectangle, Span }
 import ./placement { Degrees, Hundredths, Placement }
+import ./plan { JumpLimit }
 import ./refusal { Refusal }
 import ./split { StitchLimit }
 
-pub type Command = hoop(Hoop) | design | place(Placement) | max_stitch(StitchLimit) | plan
+pub type Command =
+  | hoop(Hoop)
+  | design
+  | place(Placement)
+  | max_stitch(StitchLimit)
+  | max_jump(JumpLimit)
+  | plan
 
 pub fn parse_command(line: [u8]) -> Command {
   text = line.utf8() else fail Refusal.unknown
@@ -69,7 +76,8 @@ fn parse_setting(arguments: [Str]) -> Command {
   match arguments {
     ["MAX-STITCH", length] =>
       :max_stitch(parse_number(length, "MAX-STITCH", split.min_stitch_limit, geometry.max_reach))
-    else => fail Refusal.usage("SET MAX-STITCH length")
+    ["MAX-JUMP", length] => :max_jump(parse_number(length, "MAX-JUMP", 0, geometry.max_reach))
+    else => fail Refusal.usage("SET MAX-STITCH length | MAX-JUMP length")
   }
 }
 

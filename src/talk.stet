@@ -51,6 +51,7 @@ fn run(edit machine: Machine, command: Command, edit connection: Connection) -> 
     :design => machine.set_design(read_design(edit connection))
     :place(placement) => machine.place(placement)
     :max_stitch(length) => machine.set_max_stitch(length)
+    :max_jump(length) => machine.set_max_jump(length)
     :plan => {
       plan = machine.plan()
       connection.reserve_memory(plan.drops.size * listing_bytes_per_stitch)
