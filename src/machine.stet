@@ -3,11 +3,13 @@ import ./design { Design }
 import ./hoop { Hoop }
 import ./placement { Placement }
 import ./plan { JumpLimit, Limits, Plan }
+import ./rack { Rack }
 import ./refusal { Refusal }
 import ./split { StitchLimit }
 
 pub type Machine {
   hoop: Hoop? = none,
+  rack: Rack? = none,
   design: Design? = none,
   placement: Placement = placement.centered,
   limits: Limits = Limits {},
@@ -16,6 +18,10 @@ pub type Machine {
 pub fn Machine.new() -> Machine { Machine {} }
 
 pub fn Machine.mount_hoop(edit self, hoop: Hoop) { @hoop = hoop }
+
+pub fn Machine.set_needles(edit self, take rack: Rack) { @rack = rack }
+
+pub fn Machine.needles(self) -> read Rack { @rack else fail Refusal.missing("NEEDLES") }
 
 pub fn Machine.set_design(edit self, take design: Design) { @design = design }
 

@@ -10,6 +10,12 @@ fn ask(lines: Str, connection: Str = "shop") -> Text {
   write_bytes(connection, "{lines}\n", 1s).bytes().utf8_lossy().trim_suffix("\n")
 }
 
+// Takes the lines of the design with semicolons between them.
+fn set_up(needles: Str, design: Str, connection: Str = "shop") {
+  lines = "HOOP ROUND 1000\nNEEDLES {needles}\nDESIGN\n{design.replace(";", "\n")}\nEND"
+  expect ask(lines, connection) == "OK\nOK\nOK"
+}
+
 test "a hoop is a rectangle, an oval or a circle" with scenarios {
   with_server(() => {
     expect ask("HOOP RECT 1000 600") == "OK"
@@ -58,8 +64,10 @@ test "PLAN lists the placed stitches, or names the one that would hit the hoop" 
     expect ask("PLAN") == "ERR missing HOOP has to come first"
     expect ask("HOOP ROUND 1000\nPLAN") == "OK\nERR missing DESIGN has to come first"
     expect ask("DESIGN\nCOLOR gold\nSTITCH 0 0\nSTITCH 30 0\nEND\nPLACE 100 0 90") == "OK\nOK"
+    expect ask("PLAN\nNEEDLES red gold") == "ERR missing NEEDLES has to come first\nOK"
     expect ask("PLAN") == """
-      OK stitches=2 trims=1
+      OK stitches=2 trims=1 swaps=0
+      NEEDLE 2 gold
       STITCH 1 100 0
       STITCH 2 100 30
       TRIM
@@ -72,7 +80,7 @@ test "PLAN lists the placed stitches, or names the one that would hit the hoop" 
 
 test "placing a design many times leaves no trace of the earlier places" with scenarios {
   with_server(() => {
-    expect ask("HOOP ROUND 1000\nDESIGN\nCOLOR gold\nSTITCH 123 45\nEND") == "OK\nOK"
+    set_up("gold", "COLOR gold; STITCH 123 45")
     before = ask("PLAN")
     _ = ask("{"PLACE 1 2 0.7\n".repeat(100)}PLACE 0 0 0")
     expect ask("PLAN") == before
@@ -81,7 +89,7 @@ test "placing a design many times leaves no trace of the earlier places" with sc
 
 test "stitches are split at 7 mm, or at the length that's set" with scenarios {
   with_server(() => {
-    expect ask("HOOP ROUND 1000\nDESIGN\nCOLOR gold\nSTITCH 0 0\nSTITCH 140 0\nEND") == "OK\nOK"
+    set_up("gold", "COLOR gold; STITCH 0 0; STITCH 140 0")
     expect ask("PLAN").contains("STITCH 1 0 0\nSTITCH 2 70 0\nSTITCH 3 140 0\n")
     expect ask("SET MAX-STITCH 140\nPLAN").contains("STITCH 1 0 0\nSTITCH 2 140 0\n")
     expect ask("SET MAX-STITCH 1") == "ERR range MAX-STITCH must be a whole number from 2 to 100000"
@@ -90,11 +98,38 @@ test "stitches are split at 7 mm, or at the length that's set" with scenarios {
 
 test "jumps are trimmed past 3 mm, or past the length that's set" with scenarios {
   with_server(() => {
-    expect ask("HOOP ROUND 1000\nDESIGN\nCOLOR gold\nSTITCH 0 0\nJUMP\nSTITCH 31 0\nEND")
-      == "OK\nOK"
+    set_up("gold", "COLOR gold; STITCH 0 0; JUMP; STITCH 31 0")
     expect ask("PLAN").contains("STITCH 1 0 0\nTRIM\nSTITCH 2 31 0\n")
     expect ask("SET MAX-JUMP 31\nPLAN").contains("STITCH 1 0 0\nJUMP\nSTITCH 2 31 0\n")
     expect ask("SET SPEED 800") == "ERR usage SET MAX-STITCH length | MAX-JUMP length"
+  })
+}
+
+const three_colors =
+  "COLOR gold; STITCH 1 0; COLOR navy; STITCH 2 0; COLOR rose; STITCH 3 0; COLOR gold; STITCH 4 0"
+
+test "PLAN swaps spools when there are more colors than needles" with scenarios {
+  with_server(() => {
+    set_up("gold -", three_colors)
+    expect ask("PLAN") == """
+      OK stitches=4 trims=4 swaps=2
+      NEEDLE 1 gold
+      STITCH 1 1 0
+      TRIM
+      SWAP needle=2 remove=- load=navy
+      NEEDLE 2 navy
+      STITCH 2 2 0
+      TRIM
+      SWAP needle=2 remove=navy load=rose
+      NEEDLE 2 rose
+      STITCH 3 3 0
+      TRIM
+      NEEDLE 1 gold
+      STITCH 4 4 0
+      TRIM
+      END
+      """
+    expect ask("NEEDLES") == "ERR usage NEEDLES color ..."
   })
 }
 

@@ -4,11 +4,13 @@ import ./geometry { Offset, Reach }
 import ./hoop { Hoop, Oval, Rectangle, Span }
 import ./placement { Degrees, Hundredths, Placement }
 import ./plan { JumpLimit }
+import ./rack { Rack }
 import ./refusal { Refusal }
 import ./split { StitchLimit }
 
 pub type Command =
   | hoop(Hoop)
+  | needles(Rack)
   | design
   | place(Placement)
   | max_stitch(StitchLimit)
@@ -22,6 +24,7 @@ pub fn parse_command(line: [u8]) -> Command {
   arguments = words[1..]
   match verb {
     "HOOP" => :hoop(parse_hoop(arguments))
+    "NEEDLES" => :needles(parse_rack(arguments))
     "DESIGN" => alone(verb, arguments, :design)
     "PLACE" => :place(parse_placement(arguments))
     "SET" => parse_setting(arguments)
@@ -65,6 +68,11 @@ fn parse_rectangle(width_word: Str, height_word: Str, corner_word: Str) -> Hoop 
 }
 
 fn parse_span(word: Str) -> Span { parse_number(word, "a hoop's size", 1, hoop.max_span) }
+
+fn parse_rack(arguments: [Str]) -> Rack {
+  if arguments.is_empty() { fail Refusal.usage("NEEDLES color ...") }
+  Rack(arguments.map(word => if word == "-" { none } else { some(parse_color(word)) }))
+}
 
 fn parse_placement(arguments: [Str]) -> Placement {
   [x, y, angle] = arguments else fail Refusal.usage("PLACE x y degrees")

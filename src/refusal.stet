@@ -22,7 +22,7 @@ pub fn Refusal.explain(self) -> Text {
     :range(what, low, high) => "range {what} must be a whole number from {low} to {high}"
     :bad_angle => "range an angle must be from -360 to 360, with at most two decimals"
     :bad_color(max_size) => "color a color is a printable word of up to {max_size} bytes"
-    :too_many(what, limit) => "limit a job may have {limit} {what}"
+    :too_many(what, limit) => "limit there may be {limit} {what} at most"
     :no_color => "color a COLOR has to come before the first STITCH"
     :empty => "empty the design has no stitches"
     :in_design(line, problem) => "{problem} (line {line} of the design)"

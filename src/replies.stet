@@ -1,12 +1,21 @@
 // Words the longer replies. Callers count stitches and needles from 1.
-import ./design { Link }
+import ./design { Color, Link }
 import ./geometry { Point }
 import ./plan { Plan }
+import ./rack { Rack, Swap }
 
-pub fn plan_listing(plan: Plan) -> Text {
-  var out = "OK stitches={plan.drops.size} trims={plan.trims()}\n"
+pub fn plan_listing(plan: Plan, rack: Rack) -> Text {
+  assignments = rack.assign(plan.colors)
+  swaps = assignments.count(assignment => assignment.swap is not none)
+  var out = "OK stitches={plan.drops.size} trims={plan.trims()} swaps={swaps}\n"
   for index, drop in plan.drops {
     if index > 0 { out.add(link_line(drop.link)) }
+    if index == 0 or drop.block != plan.drops[index - 1].block {
+      assignment = assignments[drop.block]
+      if assignment.swap is some(swap) { out.add("{describe_swap(swap)}\n") }
+      add_needle(edit out, assignment.needle, plan.colors[drop.block])
+    }
+
     add_stitch(edit out, "STITCH", index, drop.at)
   }
 
@@ -14,10 +23,18 @@ pub fn plan_listing(plan: Plan) -> Text {
   out
 }
 
+fn describe_swap(swap: Swap) -> Text {
+  "SWAP needle={swap.needle + 1} remove={swap.remove else "-"} load={swap.load}"
+}
+
 table link_line(link: Link) -> Str {
   :sew  => ""
   :jump => "JUMP\n"
   :trim => "TRIM\n"
+}
+
+fn add_needle(edit out: Text, needle: Size, color: Color) {
+  out.add("NEEDLE {needle + 1} {color}\n")
 }
 
 fn add_stitch(edit out: Text, verb: Str, index: Size, at: Point) {

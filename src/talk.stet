@@ -48,6 +48,7 @@ pub fn handle_connection(edit connection: Connection) {
 fn run(edit machine: Machine, command: Command, edit connection: Connection) -> Text {
   match command {
     :hoop(hoop) => machine.mount_hoop(hoop)
+    :needles(rack) => machine.set_needles(rack)
     :design => machine.set_design(read_design(edit connection))
     :place(placement) => machine.place(placement)
     :max_stitch(length) => machine.set_max_stitch(length)
@@ -55,7 +56,7 @@ fn run(edit machine: Machine, command: Command, edit connection: Connection) -> 
     :plan => {
       plan = machine.plan()
       connection.reserve_memory(plan.drops.size * listing_bytes_per_stitch)
-      return replies.plan_listing(plan)
+      return replies.plan_listing(plan, machine.needles())
     }
   }
 

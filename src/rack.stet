@@ -1,0 +1,74 @@
+// The spools on the machine's needles, and which one to give up when another color is needed.
+import ./design { Color }
+import ./refusal { Refusal }
+
+const max_needles = 64
+
+// A needle is a position in `spools`.
+pub type Rack { pub readonly spools: List<Color?> }
+  claim @spools.size > 0
+
+pub fn Rack.new(take spools: List<Color?>) -> Rack {
+  require spools.size > 0
+
+  if spools.size > max_needles { fail Refusal.too_many("needles", max_needles) }
+  Rack { spools }
+}
+
+pub fn Rack.load(edit self, needle: Size, color: Color) {
+  require needle < @spools.size
+
+  @spools[needle] = color
+}
+
+pub fn Rack.needle_with(self, color: Color) -> Size? {
+  claim (result is not none) == @spools.has(color)
+  claim if result is some(needle) { needle < @spools.size and @spools[needle] == color }
+
+  @spools.find(color)
+}
+
+pub data Swap { needle: Size, remove: Color?, load: Color }
+
+// The swap to make for a color that isn't loaded, given the colors that come after it. Giving up
+// the spool that's needed last takes the fewest swaps overall (Belady's rule for caches).
+pub fn Rack.swap_for(self, color: Color, later: [Color]) -> Swap {
+  claim result.needle < @spools.size and result.load == color
+
+  var best: Size = 0, best_wait = -1
+  for needle, spool in @spools {
+    wait = match spool {
+      none => later.size + 2
+      some(loaded) if @needle_with(loaded) != needle => later.size + 1  // It's a second spool.
+      some(loaded) => later.find(loaded) else later.size
+    }
+
+    if wait > best_wait {
+      best = needle
+      best_wait = wait
+    }
+  }
+
+  Swap { needle: best, remove: @spools[best], load: color }
+}
+
+// The needle that sews a block, and the swap that has to come first.
+pub data Assignment { needle: Size, swap: Swap? }
+
+// Returns an assignment for each block.
+pub fn Rack.assign(self, colors: [Color]) -> List<Assignment> {
+  claim result.size == colors.size
+
+  var rack = copy self, assignments = List<Assignment>()
+  for block, color in colors {
+    if rack.needle_with(color) is some(needle) {
+      assignments.push(Assignment { needle, swap: none })
+    } else {
+      swap = rack.swap_for(color, colors[block + 1..])
+      rack.load(swap.needle, color)
+      assignments.push(Assignment { needle: swap.needle, swap })
+    }
+  }
+
+  assignments
+}
