@@ -1,11 +1,20 @@
 // One caller's machine: how it's set up, and what it's sewing.
-import ./design { Design }
+import ./design { Color, Design }
 import ./hoop { Hoop }
+import ./job { Job }
 import ./placement { Placement }
 import ./plan { JumpLimit, Limits, Plan }
 import ./rack { Rack }
 import ./refusal { Refusal }
 import ./split { StitchLimit }
+
+pub type Setting =
+  | hoop(Hoop)
+  | needles(Rack)
+  | design(Design)
+  | placement(Placement)  // This replaces the last placement, and doesn't add to it.
+  | max_stitch(StitchLimit)
+  | max_jump(JumpLimit)
 
 pub type Machine {
   hoop: Hoop? = none,
@@ -13,27 +22,65 @@ pub type Machine {
   design: Design? = none,
   placement: Placement = placement.centered,
   limits: Limits = Limits {},
+  job: Job? = none,  // the job that's under way, or else the last one
 }
+  // A job only ever sews in the hoop that it was checked against.
+  claim if @job is some(job) and job.is_under_way() { @hoop == job.plan.hoop }
 
 pub fn Machine.new() -> Machine { Machine {} }
 
-pub fn Machine.mount_hoop(edit self, hoop: Hoop) { @hoop = hoop }
+pub fn Machine.set(edit self, take setting: Setting) {
+  @check_not_busy()
+  match take setting {
+    :hoop(hoop) => @hoop = hoop
+    :needles(rack) => @rack = rack
+    :design(design) => @design = design
+    :placement(placement) => @placement = placement
+    :max_stitch(length) => @limits.max_stitch = length
+    :max_jump(length) => @limits.max_jump = length
+  }
+}
 
-pub fn Machine.set_needles(edit self, take rack: Rack) { @rack = rack }
+fn Machine.check_not_busy(self) {
+  if @job is some(job) and job.is_under_way() { fail Refusal.busy }
+}
 
 pub fn Machine.needles(self) -> read Rack { @rack else fail Refusal.missing("NEEDLES") }
 
-pub fn Machine.set_design(edit self, take design: Design) { @design = design }
-
-// This replaces the last placement, and doesn't add to it.
-pub fn Machine.place(edit self, placement: Placement) { @placement = placement }
-
-pub fn Machine.set_max_stitch(edit self, length: StitchLimit) { @limits.max_stitch = length }
-
-pub fn Machine.set_max_jump(edit self, length: JumpLimit) { @limits.max_jump = length }
+pub fn Machine.last_job(self) -> read Job { @job else fail Refusal.missing("START") }
 
 pub fn Machine.plan(self) -> Plan {
   hoop = @hoop else fail Refusal.missing("HOOP")
   design = @design else fail Refusal.missing("DESIGN")
   Plan(design, @placement, hoop, @limits)
+}
+
+// Begins a job on a fresh napkin.
+pub fn Machine.start(edit self) {
+  claim if fails { identical(self, old self) }
+
+  @check_not_busy()
+  plan = @plan()
+  if @rack is none { fail Refusal.missing("NEEDLES") }
+  @job = Job(plan)
+}
+
+pub fn Machine.sew(edit self, count: Size) {
+  edit job = @job else fail Refusal.missing("START")
+  job.sew(@rack else panic("a job can't start without needles"), count)
+}
+
+pub fn Machine.cancel(edit self) {
+  edit job = @job else fail Refusal.missing("START")
+  if job.is_under_way() { job.cancel() }
+}
+
+// `number` counts from 1.
+pub fn Machine.load(edit self, number: Int, color: Color) {
+  edit rack = @rack else fail Refusal.missing("NEEDLES")
+  if not (1 <= number <= rack.spools.size) { fail Refusal.range("the needle", 1, rack.spools.size) }
+
+  // Changing a spool in the middle of a line of stitches could leave a gap in it.
+  if @job is some(job) and job.is_mid_thread() { fail Refusal.mid_thread }
+  rack.load(number - 1, color)
 }

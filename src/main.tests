@@ -1,4 +1,5 @@
 // These tests run the real main on a simulated network and clock.
+import tasks
 import server/scenarios { checkpoint, send_sigterm, write_bytes }
 
 fn with_server(scenario: fn()) {
@@ -130,6 +131,57 @@ test "PLAN swaps spools when there are more colors than needles" with scenarios 
       END
       """
     expect ask("NEEDLES") == "ERR usage NEEDLES color ..."
+  })
+}
+
+test "a job stops for each swap, until the right color is loaded" with scenarios {
+  with_server(() => {
+    set_up("gold navy", three_colors)
+    expect ask("SEW") == "ERR missing START has to come first"
+    expect ask("START\nSEW 1") == "OK READY next=1\nOK READY next=2"
+    expect ask("SEW") == "OK SWAP needle=2 remove=navy load=rose next=3"
+    expect ask("LOAD 2 pink\nSEW") == "OK\nOK SWAP needle=2 remove=pink load=rose next=3"
+    expect ask("LOAD 3 rose") == "ERR range the needle must be a whole number from 1 to 2"
+
+    // The operator takes the gold off by mistake, so it has to go back on.
+    expect ask("LOAD 1 rose\nSEW") == "OK\nOK SWAP needle=1 remove=rose load=gold next=4"
+    expect ask("LOAD 1 gold\nSEW\nSEW\nCANCEL\nSTATUS") == "OK\nOK DONE\nOK DONE\nOK\nOK DONE"
+
+    // The next napkin begins with the spools that the last one left.
+    expect ask("START\nSEW") == "OK READY next=1\nOK SWAP needle=2 remove=pink load=navy next=2"
+  })
+}
+
+test "a design that would hit the hoop doesn't start" with scenarios {
+  with_server(() => {
+    set_up("gold", "COLOR gold; STITCH 0 0; STITCH 0 490")
+    expect ask("START") == "ERR hoop stitch 2 of the design needs the needle at 0 490"
+    expect ask("SEW") == "ERR missing START has to come first"
+  })
+}
+
+test "the setup can't change under a job, nor a spool in the middle of a line" with scenarios {
+  with_server(() => {
+    set_up("gold", "COLOR gold; STITCH 0 0; STITCH 400 0")
+    expect ask("START\nSEW 2") == "OK READY next=1\nOK READY next=3"
+    for command in ["HOOP ROUND 100", "NEEDLES red", "PLACE 9 9 9", "START", "LOAD 1 red"] {
+      expect ask(command).starts_with("ERR busy ")
+    }
+
+    expect ask("CANCEL\nSEW\nLOAD 1 red\nHOOP ROUND 100") == "OK\nOK CANCELED\nOK\nOK"
+  })
+}
+
+test "callers who work at once each have their own machine" with scenarios {
+  with_server(() => {
+    replies = simulate(only: [], () => tasks.map_index(3, shop => {
+      set_up("spool-{shop}", "COLOR gold; STITCH 0 0", "shop-{shop}")
+      ask("START", "shop-{shop}")
+    }))
+
+    for shop, reply in replies {
+      expect reply == "OK SWAP needle=1 remove=spool-{shop} load=gold next=1"
+    }
   })
 }
 

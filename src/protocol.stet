@@ -2,20 +2,21 @@
 import ./design { Color, Instruction }
 import ./geometry { Offset, Reach }
 import ./hoop { Hoop, Oval, Rectangle, Span }
+import ./machine { Setting }
 import ./placement { Degrees, Hundredths, Placement }
-import ./plan { JumpLimit }
 import ./rack { Rack }
 import ./refusal { Refusal }
-import ./split { StitchLimit }
+import ./split
 
 pub type Command =
-  | hoop(Hoop)
-  | needles(Rack)
-  | design
-  | place(Placement)
-  | max_stitch(StitchLimit)
-  | max_jump(JumpLimit)
+  | set(Setting)
+  | design  // Its lines follow.
   | plan
+  | start
+  | sew(count: Size)
+  | load(needle: Int, color: Color)
+  | cancel
+  | status
 
 pub fn parse_command(line: [u8]) -> Command {
   text = line.utf8() else fail Refusal.unknown
@@ -23,12 +24,17 @@ pub fn parse_command(line: [u8]) -> Command {
   [verb, ..] = words else fail Refusal.unknown
   arguments = words[1..]
   match verb {
-    "HOOP" => :hoop(parse_hoop(arguments))
-    "NEEDLES" => :needles(parse_rack(arguments))
+    "HOOP" => :set(:hoop(parse_hoop(arguments)))
+    "NEEDLES" => :set(:needles(parse_rack(arguments)))
     "DESIGN" => alone(verb, arguments, :design)
-    "PLACE" => :place(parse_placement(arguments))
-    "SET" => parse_setting(arguments)
+    "PLACE" => :set(:placement(parse_placement(arguments)))
+    "SET" => :set(parse_limit(arguments))
     "PLAN" => alone(verb, arguments, :plan)
+    "START" => alone(verb, arguments, :start)
+    "SEW" => parse_sew(arguments)
+    "LOAD" => parse_load(arguments)
+    "CANCEL" => alone(verb, arguments, :cancel)
+    "STATUS" => alone(verb, arguments, :status)
     else => fail Refusal.unknown
   }
 }
@@ -80,13 +86,29 @@ fn parse_placement(arguments: [Str]) -> Placement {
   Placement(parse_offset(x, y), Degrees.of(degrees) else fail Refusal.bad_angle)
 }
 
-fn parse_setting(arguments: [Str]) -> Command {
+fn parse_limit(arguments: [Str]) -> Setting {
   match arguments {
     ["MAX-STITCH", length] =>
       :max_stitch(parse_number(length, "MAX-STITCH", split.min_stitch_limit, geometry.max_reach))
     ["MAX-JUMP", length] => :max_jump(parse_number(length, "MAX-JUMP", 0, geometry.max_reach))
     else => fail Refusal.usage("SET MAX-STITCH length | MAX-JUMP length")
   }
+}
+
+fn parse_sew(arguments: [Str]) -> Command {
+  match arguments {
+    [] => :sew(design.max_stitches)
+    [count] => :sew(parse_number(count, "the count", 1, design.max_stitches))
+    else => fail Refusal.usage("SEW [count]")
+  }
+}
+
+fn parse_load(arguments: [Str]) -> Command {
+  if arguments is [needle, color] and needle.to_int() is some(number) {
+    return :load(number, parse_color(color))
+  }
+
+  fail Refusal.usage("LOAD needle color")
 }
 
 fn parse_offset(x: Str, y: Str) -> Offset { Offset { x: parse_reach(x), y: parse_reach(y) } }

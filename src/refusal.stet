@@ -13,6 +13,8 @@ pub type Refusal =
   | in_design(line: Int, problem: Text)
   | missing(command: Text)
   | hits_hoop(stitch: Int, at: Point)
+  | busy
+  | mid_thread
 
 // The first word is for programs, and the rest is for people.
 pub fn Refusal.explain(self) -> Text {
@@ -28,5 +30,7 @@ pub fn Refusal.explain(self) -> Text {
     :in_design(line, problem) => "{problem} (line {line} of the design)"
     :missing(command) => "missing {command} has to come first"
     :hits_hoop(stitch, at) => "hoop stitch {stitch} of the design needs the needle at {at.x} {at.y}"
+    :busy => "busy a job is under way, so finish it or CANCEL it"
+    :mid_thread => "busy a spool can only be changed where the thread is trimmed"
   }
 }

@@ -1,8 +1,18 @@
-// Words the longer replies. Callers count stitches and needles from 1.
+// Words the replies. Callers count stitches and needles from 1.
 import ./design { Color, Link }
 import ./geometry { Point }
+import ./job { Job }
 import ./plan { Plan }
 import ./rack { Rack, Swap }
+
+pub fn status(job: Job, rack: Rack) -> Text {
+  match job.state(rack) {
+    :ready(_) => "OK READY next={job.next + 1}"
+    :needs_swap(swap) => "OK {describe_swap(swap)} next={job.next + 1}"
+    :done => "OK DONE"
+    :canceled => "OK CANCELED"
+  }
+}
 
 pub fn plan_listing(plan: Plan, rack: Rack) -> Text {
   assignments = rack.assign(plan.colors)

@@ -45,23 +45,32 @@ pub fn handle_connection(edit connection: Connection) {
   }
 }
 
-fn run(edit machine: Machine, command: Command, edit connection: Connection) -> Text {
-  match command {
-    :hoop(hoop) => machine.mount_hoop(hoop)
-    :needles(rack) => machine.set_needles(rack)
-    :design => machine.set_design(read_design(edit connection))
-    :place(placement) => machine.place(placement)
-    :max_stitch(length) => machine.set_max_stitch(length)
-    :max_jump(length) => machine.set_max_jump(length)
+fn run(edit machine: Machine, take command: Command, edit connection: Connection) -> Text {
+  match take command {
+    :set(setting) => machine.set(setting)
+    :design => machine.set(:design(read_design(edit connection)))
+    :load(needle, color) => machine.load(needle, color)
+    :cancel => machine.cancel()
     :plan => {
       plan = machine.plan()
       connection.reserve_memory(plan.drops.size * listing_bytes_per_stitch)
       return replies.plan_listing(plan, machine.needles())
     }
+    :start => {
+      machine.start()
+      return status(machine)
+    }
+    :sew(count) => {
+      machine.sew(count)
+      return status(machine)
+    }
+    :status => return status(machine)
   }
 
   "OK"
 }
+
+fn status(machine: Machine) -> Text { replies.status(machine.last_job(), machine.needles()) }
 
 // Reads through END even after a bad line, so that the rest isn't taken for commands.
 fn read_design(edit connection: Connection) -> Design {
