@@ -172,6 +172,36 @@ test "the setup can't change under a job, nor a spool in the middle of a line" w
   })
 }
 
+test "REPORT lists what has been sewn so far, with the needles that really did it" with scenarios {
+  with_server(() => {
+    set_up(
+      "gold tan",
+      "COLOR gold; STITCH 0 0; JUMP; STITCH 9 0; STITCH 9 9; COLOR navy; STITCH 5 5",
+    )
+    expect ask("START\nREPORT") == "OK READY next=1\nOK stitches=4 sewn=0\nEND"
+    _ = ask("SEW 1")
+    expect ask("REPORT") == "OK stitches=4 sewn=1\nNEEDLE 1 gold\nSTITCH 1 0 0\nEND"
+    expect ask("SEW\nLOAD 2 navy\nSEW")
+      == "OK SWAP needle=1 remove=gold load=navy next=4\nOK\nOK DONE"
+
+    // The report is of the last job, whatever has been set up since.
+    expect ask("NEEDLES red\nPLACE 50 50 0") == "OK\nOK"
+    expect ask("REPORT") == """
+      OK stitches=4 sewn=4
+      NEEDLE 1 gold
+      STITCH 1 0 0
+      JUMP
+      STITCH 2 9 0
+      STITCH 3 9 9
+      TRIM
+      NEEDLE 2 navy
+      STITCH 4 5 5
+      TRIM
+      END
+      """
+  })
+}
+
 test "callers who work at once each have their own machine" with scenarios {
   with_server(() => {
     replies = simulate(only: [], () => tasks.map_index(3, shop => {

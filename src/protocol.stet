@@ -17,6 +17,7 @@ pub type Command =
   | load(needle: Int, color: Color)
   | cancel
   | status
+  | report
 
 pub fn parse_command(line: [u8]) -> Command {
   text = line.utf8() else fail Refusal.unknown
@@ -35,6 +36,7 @@ pub fn parse_command(line: [u8]) -> Command {
     "LOAD" => parse_load(arguments)
     "CANCEL" => alone(verb, arguments, :cancel)
     "STATUS" => alone(verb, arguments, :status)
+    "REPORT" => alone(verb, arguments, :report)
     else => fail Refusal.unknown
   }
 }

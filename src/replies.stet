@@ -1,7 +1,7 @@
 // Words the replies. Callers count stitches and needles from 1.
 import ./design { Color, Link }
 import ./geometry { Point }
-import ./job { Job }
+import ./job { Job, Stroke }
 import ./plan { Plan }
 import ./rack { Rack, Swap }
 
@@ -31,6 +31,27 @@ pub fn plan_listing(plan: Plan, rack: Rack) -> Text {
 
   out.add("TRIM\nEND")
   out
+}
+
+// Lists what the needle did, in the words of the plan's listing.
+pub fn report(job: Job) -> Text {
+  var out = "OK stitches={job.plan.drops.size} sewn={job.log.size}\n"
+  for index, stroke in job.log {
+    if index > 0 { out.add(link_line(stroke.link)) }
+    if index == 0 or is_new_thread(job.log[index - 1], stroke) {
+      add_needle(edit out, stroke.needle, stroke.color)
+    }
+
+    add_stitch(edit out, "STITCH", stroke.stitch, job.plan.drops[stroke.stitch].at)
+  }
+
+  if not job.log.is_empty() and not job.is_mid_thread() { out.add("TRIM\n") }
+  out.add("END")
+  out
+}
+
+fn is_new_thread(before: Stroke, stroke: Stroke) -> Bool {
+  stroke.needle != before.needle or stroke.color != before.color
 }
 
 fn describe_swap(swap: Swap) -> Text {

@@ -65,6 +65,11 @@ fn run(edit machine: Machine, take command: Command, edit connection: Connection
       return status(machine)
     }
     :status => return status(machine)
+    :report => {
+      job = machine.last_job()
+      connection.reserve_memory(job.log.size * listing_bytes_per_stitch)
+      return replies.report(job)
+    }
   }
 
   "OK"
