@@ -1,18 +1,32 @@
 // Sews a plan, one stroke at a time, and keeps a log of what the needle did.
 import ./design { Color, Link }
+import ./faults { Delay, Faults, max_delay }
 import ./plan { Plan }
 import ./rack { Rack, Swap }
+import ./refusal { Refusal }
 
-// `stitch` is a position in the plan's drops, and `color` is the spool that was on the needle.
-pub data Stroke { stitch: Size, needle: Size, color: Color, link: Link }
+// `stitch` is a position in the plan's drops, and `color` is the spool that was on the needle. With
+// a broken thread, the needle still goes down but catches nothing.
+pub data Stroke { stitch: Size, needle: Size, color: Color, link: Link, is_caught: Bool }
 
-pub type State = ready(needle: Size) | needs_swap(Swap) | done | canceled
+// What the machine knows of a break.
+pub data Alarm { needle: Size, noticed_at: Size }
+
+// A break that the machine hasn't noticed yet. Other needles still sew meanwhile, and may break
+// too.
+data Gap { first_missed: Size, alarm: Alarm, broken_needles: List<Size> }
+
+pub type State = ready(needle: Size) | needs_swap(Swap) | needs_thread(Alarm) | done | canceled
 
 pub type Job {
   pub readonly plan: Plan,
   pub readonly log: List<Stroke> = [],
   pub readonly next: Size = 0,  // the stitch that the needle makes next
   pub readonly is_canceled: Bool = false,
+  pub readonly breaks: Size = 0,
+  faults: Faults = Faults(),
+  gap: Gap? = none,
+  alarm: Alarm? = none,
 }
   claim @next <= @plan.drops.size
 
@@ -22,14 +36,54 @@ pub type Job {
       and stroke.color == @plan.colors[@plan.drops[stroke.stitch].block]
   }
 
+  // Nothing is missing behind the needle, apart from a gap that's about to be noticed.
+  claim every stitch in 0..(@gap?.first_missed else @next) { is_sewn(@log, @plan, stitch) }
+  claim if @gap is some(gap) {
+    gap.first_missed < @next <= gap.alarm.noticed_at <= gap.first_missed + max_delay
+      and gap.alarm.noticed_at < @plan.drops.size
+      and @alarm is none
+  }
+
+  // The next stitch continues the thread, unless the machine has backed up to one that's sewn.
+  claim if @gap is none and @next > 0 {
+    is_sewn(@log, @plan, @next) or ends_with_caught(@log, @log.size, @next - 1)
+  }
+
+// Whether the stitch is in the cloth, and joined to the one before it as the plan says.
+pub spec fn is_sewn(log: [Stroke], plan: Plan, stitch: Int) -> Bool {
+  any index, stroke in log {
+    stroke.stitch == stitch
+      and stroke.is_caught
+      and (stitch == 0
+        or (ends_with_caught(log, index, stitch - 1)
+          and plan.drops.get(stitch)?.link == stroke.link))
+  }
+}
+
+// Whether the last of the first `count` strokes made this stitch.
+spec fn ends_with_caught(log: [Stroke], count: Int, stitch: Int) -> Bool {
+  0 < count <= log.size and log[count - 1].stitch == stitch and log[count - 1].is_caught
+}
+
 pub fn Job.new(take plan: Plan) -> Job { Job { plan } }
 
 pub fn Job.is_under_way(self) -> Bool { not @is_canceled and @next < @plan.drops.size }
 
-// The needle is chosen from the spools that are on the machine now, so it doesn't matter whether
-// the operator made the swaps that were planned.
+// The needle is chosen from the spools that are on the machine now. So it doesn't matter whether
+// the operator made the swaps that were planned, or the machine has backed up over one.
 pub fn Job.state(self, rack: Rack) -> State {
+  // After a break, sewing resumes at or before the first stitch that's missing.
+  claim if result is :needs_thread(_) {
+    every stitch in 0..@next { is_sewn(@log, @plan, stitch) }
+  }
+
+  // A finished napkin has no gap.
+  claim if result is :done {
+    every stitch in 0..@plan.drops.size { is_sewn(@log, @plan, stitch) }
+  }
+
   if @is_canceled { return :canceled }
+  if @alarm is some(alarm) { return :needs_thread(alarm) }
   block = @plan.drops.get(@next)?.block else return :done
   color = @plan.colors[block]
   if rack.needle_with(color) is some(needle) { return :ready(needle) }
@@ -39,7 +93,10 @@ pub fn Job.state(self, rack: Rack) -> State {
 // Whether a thread runs from a needle into the cloth, and the next stitch carries on with it.
 pub fn Job.is_mid_thread(self) -> Bool { @is_under_way() and @next_link() is not :trim }
 
-fn Job.next_link(self) -> Link { @plan.drops[@next].link }
+// The machine trims the thread whenever it backs up.
+fn Job.next_link(self) -> Link {
+  if @log.last()?.stitch == @next - 1 { @plan.drops[@next].link } else { :trim }
+}
 
 // Makes `count` strokes, or fewer if the job ends or needs the operator.
 pub fn Job.sew(edit self, rack: Rack, count: Size) {
@@ -47,10 +104,92 @@ pub fn Job.sew(edit self, rack: Rack, count: Size) {
 
   for _ in 0..count {
     :ready(needle) = @state(rack) else return
-    color = rack.spools[needle] else panic("a needle that's ready has a spool")
-    @log.push(Stroke { stitch: @next, needle, color, link: @next_link() })
+    @make_stroke(needle, rack.spools[needle] else panic("a needle that's ready has a spool"))
+  }
+}
+
+fn Job.make_stroke(edit self, needle: Size, color: Color) {
+  proved require @next < @plan.drops.size and @alarm is none
+  proved require color == @plan.colors[@plan.drops[@next].block]
+  claim identical(@plan, old @plan)
+
+  stitch = @next
+  link = @next_link()
+  var is_caught = not (@gap?.broken_needles.has(needle) else false)
+  if is_caught and @faults.take_break(stitch) is some(delay) {
+    // The machine checks its threads after the last stitch, so a late break can't slip by.
+    alarm = Alarm { needle, noticed_at: min(stitch + delay, @plan.drops.size - 1) }
+    @gap = widen(@gap, stitch, alarm)
+    @breaks += 1
+    is_caught = false
+  }
+
+  @log.push(Stroke { stitch, needle, color, link, is_caught })
+  if @gap?.alarm is some(alarm) and alarm.noticed_at == stitch {
+    @alarm = alarm
+    @next = back_up_from(stitch)
+    @gap = none
+  } else {
     @next += 1
   }
 }
 
+// Adds a break at `stitch` to the gap. The alarm is raised when the first of its breaks is noticed.
+fn widen(take gap: Gap?, stitch: Size, alarm: Alarm) -> Gap {
+  earlier = gap else return Gap { first_missed: stitch, alarm, broken_needles: [alarm.needle] }
+  Gap {
+    first_missed: earlier.first_missed,
+    alarm: if alarm.noticed_at < earlier.alarm.noticed_at { alarm } else { earlier.alarm },
+    broken_needles: earlier.broken_needles + [alarm.needle],
+  }
+}
+
+// The machine can't tell how late its sensor was, so it assumes the worst. It goes back one stitch
+// more, since the first missed stitch needs thread from the one before it.
+fn back_up_from(noticed_at: Size) -> Size { max(noticed_at - max_delay - 1, 0) }
+
+// `number` counts from 1.
+pub fn Job.add_break(edit self, number: Int, delay: Delay) {
+  if not @is_under_way() { fail Refusal.missing("START") }
+  if not (@next < number <= @plan.drops.size) {
+    fail Refusal.range("the stitch", @next + 1, @plan.drops.size)
+  }
+
+  @faults.add(number - 1, delay)
+}
+
+// The operator rethreads every needle whose thread has broken.
+pub fn Job.rethread(edit self) {
+  if @alarm is none or @is_canceled { fail Refusal.no_alarm }
+  @alarm = none
+}
+
+// A new spool comes with a whole thread, though the sensor will still report the old one's break.
+pub fn Job.note_new_spool(edit self, needle: Size) {
+  if edit @gap is some(gap) { gap.broken_needles.retain(broken => broken != needle) }
+}
+
 pub fn Job.cancel(edit self) { @is_canceled = true }
+
+pub data Tally {
+  sewn: Size,    // different stitches that are in the cloth
+  resewn: Size,  // strokes that went over one of those again
+  missed: Size,  // strokes that had no thread
+}
+
+pub fn Job.tally(self) -> Tally {
+  var is_in_cloth = List.filled(@plan.drops.size, false)
+  var tally = Tally { sewn: 0, resewn: 0, missed: 0 }
+  for stroke in @log {
+    if not stroke.is_caught {
+      tally.missed += 1
+    } else if is_in_cloth[stroke.stitch] {
+      tally.resewn += 1
+    } else {
+      tally.sewn += 1
+      is_in_cloth[stroke.stitch] = true
+    }
+  }
+
+  tally
+}

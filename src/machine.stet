@@ -1,5 +1,6 @@
 // One caller's machine: how it's set up, and what it's sewing.
 import ./design { Color, Design }
+import ./faults { Delay }
 import ./hoop { Hoop }
 import ./job { Job }
 import ./placement { Placement }
@@ -70,6 +71,17 @@ pub fn Machine.sew(edit self, count: Size) {
   job.sew(@rack else panic("a job can't start without needles"), count)
 }
 
+// `number` counts from 1.
+pub fn Machine.add_break(edit self, number: Int, delay: Delay) {
+  edit job = @job else fail Refusal.missing("START")
+  job.add_break(number, delay)
+}
+
+pub fn Machine.rethread(edit self) {
+  edit job = @job else fail Refusal.missing("START")
+  job.rethread()
+}
+
 pub fn Machine.cancel(edit self) {
   edit job = @job else fail Refusal.missing("START")
   if job.is_under_way() { job.cancel() }
@@ -83,4 +95,5 @@ pub fn Machine.load(edit self, number: Int, color: Color) {
   // Changing a spool in the middle of a line of stitches could leave a gap in it.
   if @job is some(job) and job.is_mid_thread() { fail Refusal.mid_thread }
   rack.load(number - 1, color)
+  if edit @job is some(job) { job.note_new_spool(number - 1) }
 }

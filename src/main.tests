@@ -178,16 +178,18 @@ test "REPORT lists what has been sewn so far, with the needles that really did i
       "gold tan",
       "COLOR gold; STITCH 0 0; JUMP; STITCH 9 0; STITCH 9 9; COLOR navy; STITCH 5 5",
     )
-    expect ask("START\nREPORT") == "OK READY next=1\nOK stitches=4 sewn=0\nEND"
+    expect ask("START\nREPORT")
+      == "OK READY next=1\nOK stitches=4 sewn=0 resewn=0 missed=0 breaks=0\nEND"
     _ = ask("SEW 1")
-    expect ask("REPORT") == "OK stitches=4 sewn=1\nNEEDLE 1 gold\nSTITCH 1 0 0\nEND"
+    expect ask("REPORT")
+      == "OK stitches=4 sewn=1 resewn=0 missed=0 breaks=0\nNEEDLE 1 gold\nSTITCH 1 0 0\nEND"
     expect ask("SEW\nLOAD 2 navy\nSEW")
       == "OK SWAP needle=1 remove=gold load=navy next=4\nOK\nOK DONE"
 
     // The report is of the last job, whatever has been set up since.
     expect ask("NEEDLES red\nPLACE 50 50 0") == "OK\nOK"
     expect ask("REPORT") == """
-      OK stitches=4 sewn=4
+      OK stitches=4 sewn=4 resewn=0 missed=0 breaks=0
       NEEDLE 1 gold
       STITCH 1 0 0
       JUMP
@@ -199,6 +201,69 @@ test "REPORT lists what has been sewn so far, with the needles that really did i
       TRIM
       END
       """
+  })
+}
+
+// Gold takes stitches 1 to 11, and navy 12 to 22.
+const two_lines = "COLOR gold; STITCH -350 0; STITCH 350 0; COLOR navy; STITCH -350 9; STITCH 350 9"
+
+test "a break is noticed late, and the machine backs up to before it" with scenarios {
+  with_server(() => {
+    set_up("gold navy", two_lines)
+    expect ask("START\nBREAK 8 2\nSEW 9") == "OK READY next=1\nOK\nOK READY next=10"
+    expect ask("RETHREAD") == "ERR threaded the machine hasn't stopped for a break"
+    expect ask("SEW") == "OK BREAK needle=1 noticed=10 next=4"
+    expect ask("SEW") == "OK BREAK needle=1 noticed=10 next=4"
+    expect ask("RETHREAD\nSEW") == "OK\nOK DONE"
+
+    report = ask("REPORT")
+    expect report.starts_with("OK stitches=22 sewn=22 resewn=4 missed=3 breaks=1\n")
+    expect report.contains("""
+      STITCH 7 70 0
+      MISSED 8 140 0
+      MISSED 9 210 0
+      MISSED 10 280 0
+      TRIM
+      STITCH 4 -140 0
+      """)
+  })
+}
+
+test "backing up over a swap asks for the old spool again" with scenarios {
+  with_server(() => {
+    set_up("gold", two_lines)
+    expect ask("START\nBREAK 11") == "OK READY next=1\nOK"
+    expect ask("SEW") == "OK SWAP needle=1 remove=gold load=navy next=12"
+    expect ask("LOAD 1 navy\nSEW") == "OK\nOK BREAK needle=1 noticed=14 next=8"
+    expect ask("RETHREAD\nSEW") == "OK\nOK SWAP needle=1 remove=navy load=gold next=8"
+    expect ask("LOAD 1 gold\nSEW") == "OK\nOK SWAP needle=1 remove=gold load=navy next=12"
+    expect ask("LOAD 1 navy\nSEW") == "OK\nOK DONE"
+
+    report = ask("REPORT")
+    expect report.contains("MISSED 11 350 0\nTRIM\nNEEDLE 1 navy\nSTITCH 12 -350 9\n")
+    expect report.contains("STITCH 14 -210 9\nTRIM\nNEEDLE 1 gold\nSTITCH 8 140 0\n")
+  })
+}
+
+test "breaks at the first and last stitches are covered, each time they happen" with scenarios {
+  with_server(() => {
+    set_up("gold navy", two_lines)
+    _ = ask("START\nBREAK 1 0\nBREAK 1 5\nBREAK 22 5")
+    expect ask("SEW\nRETHREAD") == "OK BREAK needle=1 noticed=1 next=1\nOK"
+    expect ask("SEW\nRETHREAD") == "OK BREAK needle=1 noticed=6 next=1\nOK"
+    expect ask("SEW\nRETHREAD") == "OK BREAK needle=2 noticed=22 next=16\nOK"
+    expect ask("BREAK 15") == "ERR range the stitch must be a whole number from 16 to 22"
+    expect ask("BREAK 16 6") == "ERR range the delay must be a whole number from 0 to 5"
+    expect ask("SEW\nBREAK 22") == "OK DONE\nERR missing START has to come first"
+  })
+}
+
+test "a job that's canceled before its break is noticed reports the gap" with scenarios {
+  with_server(() => {
+    set_up("gold navy", two_lines)
+    _ = ask("START\nBREAK 3\nSEW 4\nCANCEL")
+    expect ask("REPORT").starts_with("OK stitches=22 sewn=2 resewn=0 missed=2 breaks=1\n")
+    expect ask("START\nSEW") == "OK READY next=1\nOK DONE"
   })
 }
 

@@ -1,5 +1,6 @@
 // Parses a line into a command. README.md lists the commands.
 import ./design { Color, Instruction }
+import ./faults { Delay }
 import ./geometry { Offset, Reach }
 import ./hoop { Hoop, Oval, Rectangle, Span }
 import ./machine { Setting }
@@ -15,6 +16,8 @@ pub type Command =
   | start
   | sew(count: Size)
   | load(needle: Int, color: Color)
+  | break_thread(stitch: Int, delay: Delay)
+  | rethread
   | cancel
   | status
   | report
@@ -34,6 +37,8 @@ pub fn parse_command(line: [u8]) -> Command {
     "START" => alone(verb, arguments, :start)
     "SEW" => parse_sew(arguments)
     "LOAD" => parse_load(arguments)
+    "BREAK" => parse_break(arguments)
+    "RETHREAD" => alone(verb, arguments, :rethread)
     "CANCEL" => alone(verb, arguments, :cancel)
     "STATUS" => alone(verb, arguments, :status)
     "REPORT" => alone(verb, arguments, :report)
@@ -111,6 +116,15 @@ fn parse_load(arguments: [Str]) -> Command {
   }
 
   fail Refusal.usage("LOAD needle color")
+}
+
+fn parse_break(arguments: [Str]) -> Command {
+  match arguments {
+    [stitch] if stitch.to_int() is some(number) => :break_thread(number, faults.usual_delay)
+    [stitch, delay] if stitch.to_int() is some(number) =>
+      :break_thread(number, parse_number(delay, "the delay", 0, faults.max_delay))
+    else => fail Refusal.usage("BREAK stitch [delay]")
+  }
 }
 
 fn parse_offset(x: Str, y: Str) -> Offset { Offset { x: parse_reach(x), y: parse_reach(y) } }

@@ -15,6 +15,7 @@ pub type Refusal =
   | hits_hoop(stitch: Int, at: Point)
   | busy
   | mid_thread
+  | no_alarm
 
 // The first word is for programs, and the rest is for people.
 pub fn Refusal.explain(self) -> Text {
@@ -32,5 +33,6 @@ pub fn Refusal.explain(self) -> Text {
     :hits_hoop(stitch, at) => "hoop stitch {stitch} of the design needs the needle at {at.x} {at.y}"
     :busy => "busy a job is under way, so finish it or CANCEL it"
     :mid_thread => "busy a spool can only be changed where the thread is trimmed"
+    :no_alarm => "threaded the machine hasn't stopped for a break"
   }
 }

@@ -1,7 +1,7 @@
 // Words the replies. Callers count stitches and needles from 1.
 import ./design { Color, Link }
 import ./geometry { Point }
-import ./job { Job, Stroke }
+import ./job { Alarm, Job, Stroke, Tally }
 import ./plan { Plan }
 import ./rack { Rack, Swap }
 
@@ -9,6 +9,8 @@ pub fn status(job: Job, rack: Rack) -> Text {
   match job.state(rack) {
     :ready(_) => "OK READY next={job.next + 1}"
     :needs_swap(swap) => "OK {describe_swap(swap)} next={job.next + 1}"
+    :needs_thread(Alarm { needle, noticed_at }) =>
+      "OK BREAK needle={needle + 1} noticed={noticed_at + 1} next={job.next + 1}"
     :done => "OK DONE"
     :canceled => "OK CANCELED"
   }
@@ -35,14 +37,17 @@ pub fn plan_listing(plan: Plan, rack: Rack) -> Text {
 
 // Lists what the needle did, in the words of the plan's listing.
 pub fn report(job: Job) -> Text {
-  var out = "OK stitches={job.plan.drops.size} sewn={job.log.size}\n"
+  Tally { sewn, resewn, missed } = job.tally()
+  var out = "OK stitches={job.plan.drops.size} sewn={sewn} resewn={resewn} missed={missed}"
+  out.add(" breaks={job.breaks}\n")
   for index, stroke in job.log {
     if index > 0 { out.add(link_line(stroke.link)) }
     if index == 0 or is_new_thread(job.log[index - 1], stroke) {
       add_needle(edit out, stroke.needle, stroke.color)
     }
 
-    add_stitch(edit out, "STITCH", stroke.stitch, job.plan.drops[stroke.stitch].at)
+    verb = if stroke.is_caught { "STITCH" } else { "MISSED" }
+    add_stitch(edit out, verb, stroke.stitch, job.plan.drops[stroke.stitch].at)
   }
 
   if not job.log.is_empty() and not job.is_mid_thread() { out.add("TRIM\n") }

@@ -50,6 +50,8 @@ fn run(edit machine: Machine, take command: Command, edit connection: Connection
     :set(setting) => machine.set(setting)
     :design => machine.set(:design(read_design(edit connection)))
     :load(needle, color) => machine.load(needle, color)
+    :break_thread(stitch, delay) => machine.add_break(stitch, delay)
+    :rethread => machine.rethread()
     :cancel => machine.cancel()
     :plan => {
       plan = machine.plan()
