@@ -1,0 +1,168 @@
+// Runs generated jobs beside a plain model, which is written from README.md.
+import ./job { State }
+import ./replies
+import ./samples { design_of, square_hoop }
+
+// With few colors and needles, breaks often meet color changes, swaps and each other.
+type Shade = red | blue | gold
+type Few = Int where 1 <= it <= 3
+type Several = Int where 1 <= it <= 12
+
+type Step =
+  | sew(Several)
+  | break_ahead(Several, Delay)
+  | load(needle: Few, shade: Shade)
+  | help  // The operator does what the machine asks.
+
+// Stitch n is at x = n, and `shades[n - 1]` is its color.
+data Model {
+  shades: List<Shade>,
+  spools: List<Shade?>,
+  next: Int = 1,
+  breaks: List<(Int, Delay)> = [],
+  broken: Set<Int> = Set(),
+  sensor_trips_at: List<Int> = [],
+  is_stopped: Bool = false,
+  strokes: List<Text> = [],
+  caught: List<Int> = [],
+}
+
+fn Model.sew_one(edit self) {
+  if @is_stopped or @next > @shades.size { return }
+  shade = @shades[@next - 1]
+  needle = @spools.find(shade) else return
+  stitch = @next
+  if not @broken.has(needle) and @breaks.find_where(each => each.0 == stitch) is some(found) {
+    @sensor_trips_at.push(stitch + @breaks.remove(found).1)
+    @broken.add(needle)
+  }
+
+  verb = if @broken.has(needle) { "MISSED" } else { "STITCH" }
+  @strokes.push("{needle + 1} {shade.name} {verb} {stitch} {stitch} 0")
+  if not @broken.has(needle) { @caught.push(stitch) }
+
+  @is_stopped = @sensor_trips_at.any(due => due == stitch or stitch == @shades.size)
+  @next = if @is_stopped { max(stitch - 6, 1) } else { stitch + 1 }
+}
+
+fn load_both(edit machine: Machine, edit model: Model, needle: Int, shade: Shade) {
+  machine.load(needle, shade.name)
+  model.spools[needle - 1] = shade
+  model.broken.swap_remove(needle - 1)
+}
+
+fn take_step(edit machine: Machine, edit model: Model, step: Step) {
+  match step {
+    :sew(count) => {
+      machine.sew(count)
+      for _ in 0..count { model.sew_one() }
+    }
+    :break_ahead(distance, delay) => {
+      stitch = model.next + distance - 1
+      if stitch > model.shades.size { return }
+      machine.add_break(stitch, delay)
+      model.breaks.push((stitch, delay))
+    }
+    :load(needle, shade) => load_both(edit machine, edit model, needle, shade) catch :mid_thread
+      | :range(..) {}
+    :help => match state_of(machine) {
+      :needs_swap(swap) => {
+        expect swap.load == model.shades[model.next - 1].name
+        load_both(edit machine, edit model, swap.needle + 1, model.shades[model.next - 1])
+      }
+      :needs_thread(_) => {
+        machine.rethread()
+        model = Model { ..model, broken: Set(), sensor_trips_at: [], is_stopped: false }
+      }
+      :ready(_) | :done | :canceled => {}
+    }
+  }
+
+  expect machine.last_job().next + 1 == model.next
+  expect (state_of(machine) is :needs_thread(_)) == model.is_stopped
+}
+
+fn state_of(machine: Machine) -> State { machine.last_job().state(machine.needles()) }
+
+fn start_job(shades: [Shade], needles: Few) -> Machine {
+  lines = List.filled_by(shades.size, i => "COLOR {shades[i].name}; STITCH {i + 1} 0")
+  var machine = Machine()
+  machine.set(:hoop(square_hoop))
+  machine.set(:needles(Rack(List.filled(needles, none))))
+  machine.set(:design(design_of(lines.join(";"))))
+  machine.start()
+  machine
+}
+
+// Finishes the job, and then reads its report as a caller would.
+fn expect_same_napkin(edit machine: Machine, edit model: Model) {
+  while model.next <= model.shades.size {
+    take_step(edit machine, edit model, :help)
+    take_step(edit machine, edit model, :sew(12))
+  }
+
+  expect state_of(machine) is :done
+  report = replies.report(machine.last_job())
+  var thread = "", strokes = List<Text>(), held_at: Int? = none, joined = Set<Int>()
+  for line in report.lines() {
+    match line.words().list() {
+      ["NEEDLE", needle, color] => thread = "{needle} {color}"
+      ["STITCH", number, ..] => {
+        strokes.push("{thread} {line}")
+        stitch = number.to_int() else panic("no number")
+        if held_at is some(before) {
+          expect before == stitch - 1
+          joined.add(stitch)
+        }
+
+        held_at = stitch
+      }
+      ["MISSED", ..] => {
+        strokes.push("{thread} {line}")
+        held_at = none
+      }
+      else => held_at = none
+    }
+  }
+
+  expect strokes == model.strokes
+  total = model.shades.size
+  missed = strokes.size - model.caught.size
+  expect report.contains(" sewn={total} resewn={model.caught.size - total} missed={missed} ")
+
+  // Thread runs between every two neighbors of one color, and no others.
+  for stitch in 2..=total {
+    expect joined.has(stitch) == (model.shades[stitch - 1] == model.shades[stitch - 2])
+  }
+}
+
+type Blocks = List<(Shade, Several)> where 1 <= it.size <= 10
+
+test "a job agrees with the model, and leaves no gap" (
+  blocks: Blocks,
+  needles: Few,
+  steps: List<Step>,
+) {
+  shades = blocks.flat_map(((shade, length)) => List.filled(length, shade))
+  var machine = start_job(shades, needles)
+  var model = Model { shades, spools: List.filled(needles, none) }
+  for step in steps { take_step(edit machine, edit model, step) }
+
+  expect_same_napkin(edit machine, edit model)
+}
+
+test "every pair of breaks in a short job is covered" {
+  shades: List<Shade> = [:red, :red, :red, :red, :red, :red, :red, :blue, :blue, :gold, :red, :red]
+  needles = each(1, 2, 3)
+  for first in 0..12 * 6 {
+    for second in 0..12 * 6 {
+      var machine = start_job(shades, needles)
+      var model = Model { shades, spools: List.filled(needles, none) }
+      for choice in [first, second] {
+        take_step(edit machine, edit model, :break_ahead(choice / 6 + 1, choice % 6))
+      }
+
+      expect_same_napkin(edit machine, edit model)
+    }
+  }
+}
