@@ -1,0 +1,118 @@
+// Runs the largest job that the limits allow through the built server, beside a small one.
+//
+// The program's path is in PROGRAM, and a free port is in PORT.
+import exec
+import net
+import settings
+import tasks
+import unix
+import server/listener { Connection }
+
+fn next_line(edit machine: Connection) -> Text { machine.read_line(8_192).utf8_lossy() }
+
+fn ask(edit machine: Connection, command: Str) -> Text {
+  machine.send("{command}\n")
+  next_line(edit machine)
+}
+
+fn check(edit machine: Connection, command: Str, expected: Str) {
+  reply = ask(edit machine, command)
+  if not reply.starts_with(expected) { panic("expected {expected}, but got {reply}") }
+}
+
+fn check_listing(edit machine: Connection, verb: Str, expected: Int) {
+  var count = 0
+  loop {
+    line = next_line(edit machine)
+    if line == "END" { break }
+    if line.starts_with(verb) { count += 1 }
+  }
+
+  if count != expected { panic("expected {expected} {verb} lines, but got {count}") }
+}
+
+// Does whatever the machine asks, until the job is done.
+fn operate(edit machine: Connection) {
+  loop {
+    reply = ask(edit machine, "SEW")
+    match reply.words().list() {
+      ["OK", "DONE"] => return
+      ["OK", "BREAK", ..] => check(edit machine, "RETHREAD", "OK")
+      ["OK", "SWAP", needle, _, load, _] => check(
+        edit machine,
+        "LOAD {needle.trim_prefix("needle=")} {load.trim_prefix("load=")}",
+        "OK",
+      )
+      else => panic("SEW got {reply}")
+    }
+  }
+}
+
+// There's one more color than there are needles, and each has the longest name.
+fn color(block: Int) -> Text { (block % 65).zero_pad(64) }
+
+fn striped_design(stitches: Int) -> Text {
+  var lines = "DESIGN\n"
+  for stitch in 0..stitches {
+    if stitch % 500 == 0 { lines.add("COLOR {color(stitch / 500)}\n") }
+    lines.add("STITCH {stitch % 500 * 10 - 2500} {stitch / 500 * 5 - 2500}\n")
+  }
+
+  lines + "END"
+}
+
+fn sew_largest_job(port: net.Port) {
+  socket = net.connect("127.0.0.1", port)
+  var machine = listener.wrap_outgoing(socket.id(), 60s)
+  check(edit machine, "HOOP ROUND 20000", "OK")
+  check(edit machine, "NEEDLES {List.filled_by(64, color).join(" ")}", "OK")
+  check(edit machine, striped_design(500_001), "ERR limit there may be 500000 stitches")
+  check(edit machine, striped_design(500_000), "OK")
+  check(edit machine, "PLACE 10 -10 33.33", "OK")
+  check(edit machine, "PLAN", "OK stitches=500000 trims=1000 swaps=15")
+  check_listing(edit machine, "STITCH", 500_000)
+
+  check(edit machine, "START", "OK READY next=1")
+  for index in 0..10_000 { check(edit machine, "BREAK {index * 50 + 10} 5", "OK") }
+  check(edit machine, "BREAK 1", "ERR limit there may be 10000 breaks")
+  operate(edit machine)
+  check(
+    edit machine,
+    "REPORT",
+    "OK stitches=500000 sewn=500000 resewn=10000 missed=60000 breaks=10000",
+  )
+  check_listing(edit machine, "MISSED", 60_000)
+
+  // The limit is on the stitches after splitting, too.
+  check(edit machine, "SET MAX-STITCH 2", "OK")
+  check(edit machine, "START", "ERR limit there may be 500000 stitches")
+}
+
+fn sew_napkins(port: net.Port) {
+  socket = net.connect("127.0.0.1", port)
+  var machine = listener.wrap_outgoing(socket.id(), 60s)
+  check(edit machine, "HOOP ROUND 1000", "OK")
+  check(edit machine, "NEEDLES gold", "OK")
+  check(edit machine, "DESIGN\nCOLOR gold\nSTITCH 0 0\nSTITCH 400 0\nEND", "OK")
+  for _ in 0..200 {
+    check(edit machine, "START", "OK READY next=1")
+    operate(edit machine)
+  }
+}
+
+fn main() {
+  program = Env.get("PROGRAM") else panic("PROGRAM isn't set")
+  port = settings.port("PORT") else panic("PORT isn't set")
+  command = exec.any_program(program, ["--listen", "127.0.0.1:{port}"])
+  :started(server) = exec.start(command, exec.Start { output: :pipe, error: :inherit })
+    else panic("the server didn't start")
+  if Exec.stream(server, :output)?.next() is none { panic("the server didn't start") }
+
+  _ = tasks.all(() => sew_largest_job(port), () => sew_napkins(port))
+
+  // On Windows, :term is a kill.
+  stopped = exec.stop(server, :term, 10s)
+  if stopped is not :exited(0) and Process.system() is not :windows {
+    panic("the server didn't stop cleanly")
+  }
+}
