@@ -1,3 +1,130 @@
 # Monogram embroidery machine
 
-A simulated multi-needle embroidery machine, for testing job software over TCP. SPEC.md describes it.
+A simulated multi-needle embroidery machine, for testing job software without wasting linen. Send it a hoop, the loaded threads and a stitch list over TCP. It places the design, splits long stitches, inserts trims and plans spool swaps. Tell it where to break a thread, and it notices late, backs up and reports what was really sewn.
+
+    stet build
+    tmp/main --listen 127.0.0.1:7070
+
+Each connection has its own machine, in memory. There's no sign-in, so listen only where you trust the callers.
+
+## An example
+This sews a gold L with a navy dot on a one-needle machine, and the gold breaks on its last stitch. Type the lines marked `>` into any TCP client.
+
+```text
+> HOOP ROUND 1000
+OK
+> NEEDLES gold
+OK
+> DESIGN
+> COLOR gold
+> STITCH 0 120
+> STITCH 0 0
+> STITCH 60 0
+> COLOR navy
+> STITCH 90 0
+> END
+OK
+> PLACE 100 0 90
+OK
+> PLAN
+OK stitches=5 trims=2 swaps=1
+NEEDLE 1 gold
+STITCH 1 -20 0
+STITCH 2 40 0
+STITCH 3 100 0
+STITCH 4 100 60
+TRIM
+SWAP needle=1 remove=gold load=navy
+NEEDLE 1 navy
+STITCH 5 100 90
+TRIM
+END
+> START
+OK READY next=1
+> BREAK 4
+OK
+> SEW
+OK SWAP needle=1 remove=gold load=navy next=5
+> LOAD 1 navy
+OK
+> SEW
+OK BREAK needle=1 noticed=5 next=1
+> RETHREAD
+OK
+> SEW
+OK SWAP needle=1 remove=navy load=gold next=1
+> LOAD 1 gold
+OK
+> SEW
+OK SWAP needle=1 remove=gold load=navy next=5
+> LOAD 1 navy
+OK
+> SEW
+OK DONE
+> REPORT
+OK stitches=5 sewn=5 resewn=4 missed=1 breaks=1
+NEEDLE 1 gold
+STITCH 1 -20 0
+STITCH 2 40 0
+STITCH 3 100 0
+MISSED 4 100 60
+TRIM
+NEEDLE 1 navy
+STITCH 5 100 90
+TRIM
+NEEDLE 1 gold
+STITCH 1 -20 0
+STITCH 2 40 0
+STITCH 3 100 0
+STITCH 4 100 60
+TRIM
+NEEDLE 1 navy
+STITCH 5 100 90
+TRIM
+END
+```
+
+## The protocol
+A command is a line of words. The reply is `OK …`, or `ERR word explanation`, and then nothing has changed. Lengths are whole tenths of a millimeter, from the hoop's center, with x to the right and y up. Stitches and needles count from 1.
+
+| Setting up | |
+|-|-|
+| `HOOP RECT width height [corner]`, `HOOP OVAL width height`, `HOOP ROUND diameter` | The hoop's opening. `corner` is a radius. The needle has to stay more than 1 mm from the hoop. |
+| `NEEDLES color …` | A word for each needle: its thread, or `-` for none. |
+| `DESIGN`, its lines, `END` | The lines are `COLOR name`, `STITCH x y`, `JUMP` (move to the next stitch without sewing) and `TRIM` (cut the thread first). The one reply comes after `END`. |
+| `PLACE x y degrees` | Turns the design counterclockwise about its own origin, and puts that origin at x y. It replaces the last `PLACE`. |
+| `SET MAX-STITCH length` | Longer stitches are split evenly. It starts at 70. |
+| `SET MAX-JUMP length` | Longer jumps are trimmed, as is every color change. It starts at 30. |
+| `PLAN` | Lists what `START` would sew, through a line `END`. |
+
+| Sewing | |
+|-|-|
+| `START` | Checks the whole design against the hoop, and begins a fresh napkin. The setup is then fixed until the job ends. |
+| `SEW [count]` | Sews that many stitches, or until the job ends or needs the operator. |
+| `STATUS` | Gives the job's state, as `START` and `SEW` do: `READY`, `SWAP`, `BREAK`, `DONE` or `CANCELED`. `next` is the stitch that it sews next. |
+| `LOAD needle color` | Changes a spool. In a job, that's only possible where the thread is trimmed. |
+| `BREAK stitch [delay]` | Makes the thread break once, so that this stitch of the plan is the first one missed. The machine notices `delay` stitches later (0 to 5, or 3 if it's left out), or at the last stitch. It then trims, backs up six stitches and stops. |
+| `RETHREAD` | Mends every broken thread after that stop. |
+| `CANCEL` | Abandons the job. |
+| `REPORT` | Lists every stroke of the latest job so far, through a line `END`. `sewn` counts the different stitches in the cloth, `resewn` the repeats, and `missed` the strokes with no thread. |
+
+The word after `ERR` is `usage`, `range`, `color`, `empty`, `limit`, `missing`, `hoop`, `busy` or `threaded`. The server closes the connection after `unknown` (no such command), `line` (over 8,192 bytes) and `full` (no room for another caller), and after 15 idle minutes.
+
+A job may have 500,000 stitches after splitting, 1,000 blocks of color, 64 needles and 10,000 breaks. A hoop may be 2 m across, and a coordinate up to 10 m. The server allows 160 MB for each connection, and takes as many as fit in half of its memory.
+
+## What's proved
+- **The hoop.** Every stitch of a plan, including those that splitting adds, has cloth for 1 mm on each side. A job sews only its plan's stitches, and the hoop can't change under it.
+- **Position.** Every stitch of the design is in the plan, in its block's color, within 0.05 mm along each axis of where the placement's sine and cosine put it. Splitting a stitch ends exactly on it, and each piece ends within 0.05 mm along each axis of its even share of the placed line.
+- **Thread.** No planned stitch is over `MAX-STITCH`, and a plan leaves no thread across a jump over `MAX-JUMP` or between two colors.
+- **Breaks.** When the machine stops for a break, every stitch before the one where it will resume is in the cloth, joined to the one before as planned. When it's done, all of them are.
+- **Color.** Every stroke in a job's log has the color that the plan gives its stitch.
+
+## What's only tested
+- That the sine and cosine are right, for every angle that can be given.
+- That a design which fits is accepted, that a plan keeps its order and colors, and that it has no needless trims.
+- That the planned swaps are the fewest, against a search of every choice in small jobs.
+- That jobs finish, and that the report's lines and counts match a plain model, with generated breaks and operator mistakes.
+- Parsing, the replies' wording, and the largest job on the built server (test/run.stet).
+
+## The code
+talk.stet reads commands with protocol.stet, runs them on a machine.stet, and answers with replies.stet. plan.stet turns a design.stet into stitches, with placement.stet, split.stet and hoop.stet. job.stet sews them, with the spools in rack.stet and the breaks in faults.stet.

@@ -1,4 +1,4 @@
-// Runs generated jobs beside a plain model, which is written from README.md.
+// Runs generated jobs beside a plain model of the needles and the thread sensor.
 import ./job { State }
 import ./replies
 import ./samples { design_of, square_hoop }
