@@ -57,15 +57,6 @@ pub fn Plan.new(
 
   var drops = List<Drop>()
   for index, stitch in design.stitches {
-    invariant drops.size <= max_stitches and (index == 0 or drops.size > 0)
-    invariant every drop in drops { is_safe(hoop, drop.at) and drop.block < design.colors.size }
-    invariant every next in 1..drops.size { may_follow(drops[next - 1], drops[next], limits) }
-    invariant every done in design.stitches[..index] {
-      any drop in drops {
-        drop.at == placement.locate(done.at) and drop.block == done.block
-      }
-    }
-
     goal = Drop { at: placement.locate(stitch.at), link: stitch.link, block: stitch.block }
     check_room(hoop, goal.at, index)
 

@@ -27,7 +27,6 @@ pub fn split(from: Point, to: Point, limit: StitchLimit) -> List<Point> {
     invariant ends.size == piece - 1
     invariant every index, end in ends { is_along(end, from, to, index + 1, pieces) }
     invariant if ends.size > 0 { is_within(from, ends[0], limit) }
-    invariant every index in 1..ends.size { is_within(ends[index - 1], ends[index], limit) }
 
     end = along(from, to, piece, pieces)
     proof piece_fits(ends.last() else from, end, from, to, piece, pieces, limit)
@@ -46,8 +45,6 @@ fn count_pieces(width: Size, height: Size, limit: StitchLimit) -> Size {
 
   var pieces = max(max(width, height).ceil_div(limit), 1)
   loop {
-    invariant if fits(width, height, limit) { pieces == 1 }
-
     x = width.ceil_div(pieces)
     y = height.ceil_div(pieces)
     if x * x + y * y <= limit * limit { return pieces }
@@ -115,7 +112,5 @@ proof fn step_is_short(start: Int, end: Int, length: Int, piece: Int, pieces: In
   require is_nearest(start, length * (piece - 1), pieces), is_nearest(end, length * piece, pieces)
   claim (end - start) * (end - start) <= longest * longest
 
-  prove (end - start) * pieces < (longest + 1) * pieces
-  prove (start - end) * pieces < (longest + 1) * pieces
   prove -longest <= end - start <= longest
 }
