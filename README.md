@@ -124,7 +124,8 @@ A job may have 500,000 stitches after splitting, 1,000 blocks of color, 64 needl
 - That a design which fits is accepted, that a plan keeps its order and colors, and that it has no needless trims.
 - That the planned swaps are the fewest, against a search of every choice in small jobs.
 - That jobs finish, and that the report's lines and counts match a plain model, with generated breaks and operator mistakes.
-- Parsing, the replies' wording, and the largest job on the built server (test/run.stet).
+- That the log has the spool that was really on each needle, and misses the stitches that a break should cost.
+- Parsing, that each setting reaches the plan, the replies' wording, and the largest job on the built server (test/run.stet).
 
 ## The code
 talk.stet reads commands with protocol.stet, runs them on a machine.stet, and answers with replies.stet. plan.stet turns a design.stet into stitches, with placement.stet, split.stet and hoop.stet. job.stet sews them, with the spools in rack.stet and the breaks in faults.stet.
