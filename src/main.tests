@@ -29,6 +29,27 @@ test "a hoop is a rectangle, an oval or a circle" with scenarios {
   })
 }
 
+test "the needle is kept out of the hoop that was sent, and may use the rest of it" with scenarios {
+  // Each hoop has the last place that's safe, and the next one out.
+  edges = [
+    ("RECT 1000 600", "489 289", "490 289"),
+    ("RECT 1000 600", "489 289", "489 290"),
+    ("RECT 600 1000 100", "249 470", "250 470"),
+    ("OVAL 2000 1000", "989 0", "990 0"),
+    ("OVAL 2000 1000", "0 489", "0 490"),
+    ("OVAL 2000 1000", "589 390", "590 390"),
+    ("ROUND 1000", "289 390", "290 390"),
+  ]
+  with_server(() => {
+    set_up("gold", "COLOR gold; STITCH 0 0")
+    for (hoop, safe, unsafe) in edges {
+      expect ask("HOOP {hoop}\nPLACE {safe} 0\nSTART\nSEW") == "OK\nOK\nOK READY next=1\nOK DONE"
+      expect ask("PLACE {unsafe} 0\nSTART")
+        == "OK\nERR hoop stitch 1 of the design needs the needle at {unsafe}"
+    }
+  })
+}
+
 test "a design gets one reply, which names its first bad line" with scenarios {
   with_server(() => {
     expect ask("DESIGN\nCOLOR crème\nSTITCH 0 0\n\nJUMP\nTRIM") == ""

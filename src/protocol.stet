@@ -23,6 +23,11 @@ pub type Command =
   | report
 
 pub fn parse_command(line: [u8]) -> Command {
+  // The hoop that's mounted is the one that the caller sent.
+  claim if succeeds and result is :set(:hoop(hoop)) {
+    line.word_list() is ["HOOP", ..] and spells_hoop(line.word_list()[1..], hoop)
+  }
+
   text = line.utf8() else fail Refusal.unknown
   words = text.words().list()
   [verb, ..] = words else fail Refusal.unknown
@@ -63,6 +68,11 @@ fn alone(verb: Str, arguments: [Str], take command: Command) -> Command {
 }
 
 fn parse_hoop(arguments: [Str]) -> Hoop {
+  claim if succeeds { spells_hoop(arguments, result) }
+  claim every sent: Hoop {
+    if spells_hoop(arguments, sent) { succeeds }
+  }
+
   match arguments {
     ["RECT", width, height] => parse_rectangle(width, height, "0")
     ["RECT", width, height, corner] => parse_rectangle(width, height, corner)
@@ -138,8 +148,29 @@ fn parse_color(word: Str) -> Color {
 }
 
 fn parse_number(word: Str, what: Str, low: Int, high: Int) -> Int {
-  claim if succeeds { low <= result <= high }
+  claim succeeds == (parsed_int(word) is some(number) and low <= number <= high)
+  claim if succeeds { low <= result <= high and spells_number(word, result) }
 
   if word.to_int() is some(number) and low <= number <= high { return number }
   fail Refusal.range(what, low, high)
+}
+
+// ## What the words mean
+
+spec fn spells_number(word: [u8], number: Int) -> Bool { parsed_int(word) == number }
+
+spec fn spells_hoop(words: [[u8]], hoop: Hoop) -> Bool {
+  match hoop {
+    :rectangle(Rectangle { width, height, corner }) => match words {
+      ["RECT", x, y] => spells_number(x, width) and spells_number(y, height) and corner == 0
+      ["RECT", x, y, radius] =>
+        spells_number(x, width) and spells_number(y, height) and spells_number(radius, corner)
+      else => false
+    }
+    :oval(Oval { width, height }) => match words {
+      ["OVAL", x, y] => spells_number(x, width) and spells_number(y, height)
+      ["ROUND", across] => spells_number(across, width) and height == width
+      else => false
+    }
+  }
 }
