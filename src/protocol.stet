@@ -23,10 +23,7 @@ pub type Command =
   | report
 
 pub fn parse_command(line: [u8]) -> Command {
-  // The hoop that's mounted is the one that the caller sent.
-  claim if succeeds and result is :set(:hoop(hoop)) {
-    line.word_list() is ["HOOP", ..] and spells_hoop(line.word_list()[1..], hoop)
-  }
+  claim if succeeds { spells_command(line.word_list(), result) }
 
   text = line.utf8() else fail Refusal.unknown
   words = text.words().list()
@@ -53,6 +50,8 @@ pub fn parse_command(line: [u8]) -> Command {
 
 // Parses one of the lines between DESIGN and END.
 pub fn parse_instruction(line: [u8]) -> Instruction {
+  claim if succeeds { spells_instruction(line.word_list(), result) }
+
   match line.utf8()?.words().list() else [] {
     ["STITCH", x, y] => :stitch(parse_offset(x, y))
     ["COLOR", name] => :color(parse_color(name))
@@ -93,11 +92,15 @@ fn parse_rectangle(width_word: Str, height_word: Str, corner_word: Str) -> Hoop 
 fn parse_span(word: Str) -> Span { parse_number(word, "a hoop's size", 1, hoop.max_span) }
 
 fn parse_rack(arguments: [Str]) -> Rack {
+  claim if succeeds { spells_rack(arguments, result) }
+
   if arguments.is_empty() { fail Refusal.usage("NEEDLES color ...") }
   Rack(arguments.map(word => if word == "-" { none } else { some(parse_color(word)) }))
 }
 
 fn parse_placement(arguments: [Str]) -> Placement {
+  claim if succeeds { spells_placement(arguments, result) }
+
   [x, y, angle] = arguments else fail Refusal.usage("PLACE x y degrees")
   degrees = Hundredths.read(angle) else fail Refusal.bad_angle
   Placement(parse_offset(x, y), Degrees.of(degrees) else fail Refusal.bad_angle)
@@ -156,6 +159,65 @@ fn parse_number(word: Str, what: Str, low: Int, high: Int) -> Int {
 }
 
 // ## What the words mean
+
+spec fn spells_command(words: [[u8]], command: Command) -> Bool {
+  match command {
+    :set(setting) => spells_setting(words, setting)
+    :design => words is ["DESIGN"]
+    :plan => words is ["PLAN"]
+    :start => words is ["START"]
+    :sew(count) => match words {
+      ["SEW"] => count == design.max_stitches
+      ["SEW", word] => spells_number(word, count)
+      else => false
+    }
+    :load(needle, color) =>
+      words is ["LOAD", word, name] and spells_number(word, needle) and name == color
+    :break_thread(stitch, delay) => match words {
+      ["BREAK", word] => spells_number(word, stitch) and delay == 3
+      ["BREAK", word, late] => spells_number(word, stitch) and spells_number(late, delay)
+      else => false
+    }
+    :rethread => words is ["RETHREAD"]
+    :cancel => words is ["CANCEL"]
+    :status => words is ["STATUS"]
+    :report => words is ["REPORT"]
+  }
+}
+
+spec fn spells_setting(words: [[u8]], setting: Setting) -> Bool {
+  match setting {
+    :hoop(hoop) => words is ["HOOP", ..] and spells_hoop(words[1..], hoop)
+    :needles(rack) => words is ["NEEDLES", ..] and spells_rack(words[1..], rack)
+    :design(_) => false  // A design takes several lines.
+    :placement(placement) => words is ["PLACE", ..] and spells_placement(words[1..], placement)
+    :max_stitch(length) => words is ["SET", "MAX-STITCH", word] and spells_number(word, length)
+    :max_jump(length) => words is ["SET", "MAX-JUMP", word] and spells_number(word, length)
+  }
+}
+
+spec fn spells_instruction(words: [[u8]], instruction: Instruction) -> Bool {
+  match instruction {
+    :color(color) => words is ["COLOR", name] and name == color
+    :stitch(at) => words is ["STITCH", x, y] and spells_offset(x, y, at)
+    :jump => words is ["JUMP"]
+    :trim => words is ["TRIM"]
+  }
+}
+
+spec fn spells_rack(words: [[u8]], rack: Rack) -> Bool {
+  rack.spools.size == words.size
+    and every needle, spool in rack.spools { words[needle] == (spool else "-") }
+}
+
+// The sine and cosine are left to the tests.
+spec fn spells_placement(words: [[u8]], placement: Placement) -> Bool {
+  words is [x, y, _] and spells_offset(x, y, placement.origin)
+}
+
+spec fn spells_offset(x: [u8], y: [u8], offset: Offset) -> Bool {
+  spells_number(x, offset.x) and spells_number(y, offset.y)
+}
 
 spec fn spells_number(word: [u8], number: Int) -> Bool { parsed_int(word) == number }
 

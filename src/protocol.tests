@@ -1,0 +1,41 @@
+// The claims say that a line which is taken means what it says. These check which lines are taken.
+
+test "every angle is read as it's written" {
+  for hundredths in -36_000..=36_000 {
+    sign = if hundredths < 0 { "-" } else { "" }
+    angle = "{sign}{hundredths.abs() / 100}.{(hundredths.abs() % 100).zero_pad(2)}"
+    :set(:placement(placed)) = parse_command("PLACE 7 -9 {angle}") else panic("not a placement")
+    expect placed == Placement(Offset { x: 7, y: -9 }, Hundredths.units(hundredths))
+  }
+}
+
+test "a number is taken at each end of its range, and refused past it" {
+  ranges = [
+    ("HOOP OVAL # 5", 1, 20_000),
+    ("HOOP RECT 5 #", 1, 20_000),
+    ("HOOP RECT 601 1000 #", 0, 300),
+    ("PLACE # 0 0", -100_000, 100_000),
+    ("PLACE 0 # 0", -100_000, 100_000),
+    ("SET MAX-STITCH #", 2, 100_000),
+    ("SET MAX-JUMP #", 0, 100_000),
+    ("SEW #", 1, 500_000),
+    ("BREAK 1 #", 0, 5),
+  ]
+  for (form, low, high) in ranges {
+    for word in ["{low}", "{high}"] { expect parse_command(form.replace("#", word)) succeeds }
+    for word in ["{low - 1}", "{high + 1}", "2.5", "9".repeat(30)] {
+      expect parse_command(form.replace("#", word)) fails :range(..)
+    }
+  }
+}
+
+test "a command with the wrong words is refused" {
+  lines = ["START now", "DESIGN L", "SEW 1 2", "LOAD 1", "LOAD one red", "BREAK", "BREAK soon"]
+  for line in lines { expect parse_command(line) fails :usage(_) }
+}
+
+expect parse_command("start") fails :unknown
+expect parse_command(concat(["NEEDLES ", [0xff]])) fails :unknown
+expect parse_instruction(concat(["COLOR ", [0xff]])) fails :usage(_)
+expect parse_command("LOAD 1 -") fails :bad_color(64)
+expect parse_command("LOAD 1 {"x".repeat(64)}") succeeds
