@@ -28,6 +28,9 @@ pub type Machine {
   // A job only ever sews in the hoop that it was checked against.
   claim if @job is some(job) and job.is_under_way() { @hoop == job.plan.hoop }
 
+  // So a command that has moved a job on can always give its status.
+  claim if @job is not none { @rack is not none }
+
 pub fn Machine.new() -> Machine { Machine {} }
 
 pub fn Machine.set(edit self, take setting: Setting) {

@@ -288,6 +288,71 @@ test "a job that's canceled before its break is noticed reports the gap" with sc
   })
 }
 
+// Each of these is refused in every state.
+const bad_commands: List<Text> = [
+  "HOOP RECT 100 100 51",
+  "NEEDLES red {"x".repeat(65)}",
+  "NEEDLES{" red".repeat(65)}",
+  "DESIGN\nCOLOR red\nSTITCH 1 1\nSTITCH 1\nEND",
+  "DESIGN\nEND",
+  "PLACE 5 5 361",
+  "SET MAX-STITCH 1",
+  "SEW 0",
+  "LOAD 0 red",
+  "LOAD 3 red",
+  "BREAK 0",
+  "BREAK 23",
+  "BREAK 20 6",
+]
+
+test "a caller whose commands are refused sews the same napkin as one who didn't send them"
+    with scenarios {
+  busy: List<Text> = [
+    "HOOP ROUND 900",
+    "NEEDLES - -",
+    "DESIGN\nCOLOR red\nSTITCH 0 0\nEND",
+    "PLACE 9 9 9",
+    "SET MAX-STITCH 9",
+    "SET MAX-JUMP 9",
+    "START",
+  ]
+
+  // Each step has a command that's taken, and those that its state then refuses.
+  steps: List<(Text, List<Text>)> = [
+    ("PLACE 0 490 0", ["START", "PLAN", "SEW", "BREAK 1", "RETHREAD", "CANCEL", "REPORT"]),
+    ("PLACE 0 0 0\nSTART", busy + ["RETHREAD"]),
+    ("BREAK 8\nSEW 9", busy + ["RETHREAD", "LOAD 1 gold", "LOAD 2 red", "BREAK 9"]),
+    ("SEW", busy + ["BREAK 4"]),
+    ("RETHREAD\nSEW", ["RETHREAD", "BREAK 22"]),
+    ("START\nBREAK 1 0\nSEW\nCANCEL", ["RETHREAD", "BREAK 22"]),
+    ("PLACE 0 490 0", ["START"]),
+  ]
+  with_server(() => {
+    for caller in ["careful", "clumsy"] { set_up("gold navy", two_lines, caller) }
+    for (taken, refused) in steps {
+      reply = ask(taken, "careful")
+      expect not reply.contains("ERR") and ask(taken, "clumsy") == reply
+      for command in bad_commands + refused {
+        expect ask(command, "clumsy").starts_with("ERR ")
+        expect ask("STATUS\nREPORT\nPLAN", "clumsy") == ask("STATUS\nREPORT\nPLAN", "careful")
+      }
+    }
+  })
+}
+
+test "a job's commands need a job, and a job needs needles" with scenarios {
+  with_server(() => {
+    expect ask("HOOP ROUND 1000\nDESIGN\nCOLOR red\nSTITCH 0 0\nEND") == "OK\nOK"
+    for command in ["START", "LOAD 1 red"] {
+      expect ask(command) == "ERR missing NEEDLES has to come first"
+    }
+
+    for command in ["STATUS", "REPORT", "SEW", "BREAK 1", "RETHREAD", "CANCEL"] {
+      expect ask(command) == "ERR missing START has to come first"
+    }
+  })
+}
+
 test "callers who work at once each have their own machine" with scenarios {
   with_server(() => {
     replies = simulate(only: [], () => tasks.map_index(3, shop => {

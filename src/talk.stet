@@ -47,6 +47,9 @@ pub fn handle_connection(edit connection: Connection) {
 }
 
 fn run(edit machine: Machine, take command: Command, edit connection: Connection) -> Text {
+  // A command that's refused changes nothing.
+  claim if fails { identical(machine, old machine) }
+
   match take command {
     :set(setting) => machine.set(setting)
     :design => machine.set(:design(read_design(edit connection)))
