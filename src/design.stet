@@ -39,12 +39,35 @@ pub type Draft {
 pub fn Draft.new() -> Draft { Draft {} }
 
 pub fn Draft.add(edit self, instruction: Instruction) {
+  // A JUMP or a TRIM waits for the next stitch, whatever comes between them, and a TRIM wins.
+  claim if succeeds {
+    match instruction {
+      :color(color) => identical(self, Draft { ..old self, color })
+      :stitch(at) => adds_stitch(old self, self, at)
+      :jump =>
+        identical(self, Draft { ..old self, link: if old @link is :trim { :trim } else { :jump } })
+      :trim => identical(self, Draft { ..old self, link: :trim })
+    }
+  }
+
   match instruction {
     :color(color) => @color = color
     :stitch(at) => @add_stitch(at)
     :jump => if @link is :sew { @link = :jump }
     :trim => @link = :trim
   }
+}
+
+// The stitch goes at the end, with the color and the link that were waiting. Only a change of color
+// begins a block.
+spec fn adds_stitch(before: Draft, after: Draft, at: Offset) -> Bool {
+  color = before.color else return false
+  after.colors
+      == (if before.colors.last() == color { before.colors } else { before.colors + [color] })
+    and after.stitches
+      == before.stitches + [Stitch { at, link: before.link, block: after.colors.size - 1 }]
+    and after.color == color
+    and after.link is :sew
 }
 
 fn Draft.add_stitch(edit self, at: Offset) {
@@ -60,6 +83,11 @@ fn Draft.add_stitch(edit self, at: Offset) {
 }
 
 pub fn Draft.finish(take self) -> Design {
+  claim succeeds == (old @stitches.size > 0)
+  claim if succeeds {
+    result.stitches == old @stitches and result.colors == old @colors
+  }
+
   Draft { stitches, colors, .. } = take self
   if stitches.is_empty() { fail Refusal.empty }
   Design { stitches, colors }

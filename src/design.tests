@@ -40,6 +40,12 @@ test "a jump or a trim applies to one stitch, and a trim wins" {
   expect built.stitches.map(each => each.link) == [:sew, :jump, :sew, :trim, :trim]
 }
 
+test "a jump or a trim outlasts a COLOR line, even one that changes nothing" {
+  stitch = Instruction.stitch(origin)
+  built = build([:color("red"), stitch, :trim, :color("red"), stitch, :jump, :color("red"), stitch])
+  expect built.stitches.map(each => each.link) == [:sew, :trim, :jump]
+}
+
 expect build([:stitch(origin)]) fails :no_color
 expect build([:color("red"), :jump]) fails :empty
 
