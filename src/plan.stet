@@ -1,11 +1,11 @@
 // Works out every place where the needle will go down. A Plan can only be made here, and the
 // machine sews nothing else.
-import ./design { Color, Design, Link, max_stitches }
+import ./design { Color, Design, Link, max_stitches, Stitch }
 import ./geometry { is_within, Point }
 import ./hoop { Hoop, is_safe }
 import ./placement { Placement }
 import ./refusal { Refusal }
-import ./split { StitchLimit }
+import ./split { is_along, StitchLimit }
 
 pub type JumpLimit = Int where 0 <= it <= geometry.max_reach
 
@@ -19,7 +19,10 @@ pub type Plan {
   pub readonly limits: Limits,
   pub readonly drops: List<Drop>,
   pub readonly colors: List<Color>,
+  pub readonly legs: ProofOnly<List<List<Drop>>>,  // the drops for each stitch of the design
 }
+  claim @drops == @legs.flat_map(leg => leg)
+
   // The needle never goes into the hoop.
   claim every drop in @drops { is_safe(@hoop, drop.at) }
   claim every drop in @drops { drop.block < @colors.size }
@@ -32,6 +35,40 @@ pub spec fn may_follow(before: Drop, drop: Drop, limits: Limits) -> Bool {
     :sew => drop.block == before.block and is_within(before.at, drop.at, limits.max_stitch)
     :jump => drop.block == before.block and is_within(before.at, drop.at, limits.max_jump)
     :trim => true
+  }
+}
+
+// Whether these are the drops for `goal`, a placed stitch that comes after `previous`. Only a
+// stitch that's sewn and too long takes more than one.
+pub spec fn is_leg(leg: [Drop], previous: Drop?, goal: Drop, limits: Limits) -> Bool {
+  before = previous else return leg == [Drop { ..goal, link: :trim }]
+  is_long_jump = goal.link is :jump and not is_within(before.at, goal.at, limits.max_jump)
+  if goal.block != before.block or is_long_jump { return leg == [Drop { ..goal, link: :trim }] }
+  if goal.link is not :sew or is_within(before.at, goal.at, limits.max_stitch) {
+    return leg == [goal]
+  }
+
+  leg.size > 0 and every index, drop in leg {
+    drop.link is :sew
+      and drop.block == goal.block
+      and is_along(drop.at, before.at, goal.at, index + 1, leg.size)
+  }
+}
+
+pub spec fn placed(stitch: Stitch, placement: Placement) -> Drop {
+  Drop { at: placement.locate(stitch.at), link: stitch.link, block: stitch.block }
+}
+
+// Whether there's a leg for each stitch, in the design's order.
+pub spec fn follows(
+  legs: [List<Drop>],
+  stitches: [Stitch],
+  placement: Placement,
+  limits: Limits,
+) -> Bool {
+  legs.size == stitches.size and every index, stitch in stitches {
+    previous = if index > 0 { some(placed(stitches[index - 1], placement)) } else { none }
+    is_leg(legs[index], previous, placed(stitch, placement), limits)
   }
 }
 
@@ -55,8 +92,20 @@ pub fn Plan.new(
     }
   }
 
+  // The plan has the design's stitches in order, with nothing between them but even pieces.
+  claim if succeeds { follows(result.legs, design.stitches, placement, limits) }
+
   var drops = List<Drop>()
+  spec var legs = List<List<Drop>>()
   for index, stitch in design.stitches {
+    invariant drops == legs.flat_map(leg => leg)
+    invariant follows(legs, design.stitches[..index], placement, limits)
+    invariant (index == 0) == (drops.size == 0)
+    invariant if index > 0 {
+      drops[drops.size - 1].at == placement.locate(design.stitches[index - 1].at)
+        and drops[drops.size - 1].block == design.stitches[index - 1].block
+    }
+
     goal = Drop { at: placement.locate(stitch.at), link: stitch.link, block: stitch.block }
     check_room(hoop, goal.at, index)
 
@@ -65,10 +114,11 @@ pub fn Plan.new(
     for step in steps { check_room(hoop, step.at, index) }
 
     if drops.size + steps.size > max_stitches { fail Refusal.too_many("stitches", max_stitches) }
+    spec legs = legs + [steps]
     drops.append(steps)
   }
 
-  Plan { hoop, limits, drops, colors: design.colors }
+  Plan { hoop, limits, drops, colors: design.colors, legs: proof_only(legs) }
 }
 
 fn check_room(hoop: Hoop, at: Point, stitch_index: Size) {
@@ -77,6 +127,7 @@ fn check_room(hoop: Hoop, at: Point, stitch_index: Size) {
 
 // The drops that take the needle from `previous` to `goal`.
 fn route(previous: Drop?, goal: Drop, limits: Limits) -> List<Drop> {
+  claim is_leg(result, previous, goal, limits)
   claim result.size > 0 and result[result.size - 1].at == goal.at
   claim every drop in result { drop.block == goal.block }
   claim if previous is some(before) { may_follow(before, result[0], limits) }

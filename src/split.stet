@@ -6,15 +6,18 @@ pub const min_stitch_limit = 2
 
 pub type StitchLimit = Int where min_stitch_limit <= it <= geometry.max_reach
 
+// Whether `end` is the nearest point to `piece / pieces` of the way along the line.
+pub spec fn is_along(end: Point, from: Point, to: Point, piece: Int, pieces: Int) -> Bool {
+  is_nearest(end.x - from.x, (to.x - from.x) * piece, pieces)
+    and is_nearest(end.y - from.y, (to.y - from.y) * piece, pieces)
+}
+
 // Returns where each piece ends.
 pub fn split(from: Point, to: Point, limit: StitchLimit) -> List<Point> {
   claim result.size > 0 and result[result.size - 1] == to
 
   // Each piece ends within half a unit of its true place, however many come before it.
-  claim every index, end in result {
-    is_nearest(end.x - from.x, (to.x - from.x) * (index + 1), result.size)
-      and is_nearest(end.y - from.y, (to.y - from.y) * (index + 1), result.size)
-  }
+  claim every index, end in result { is_along(end, from, to, index + 1, result.size) }
 
   // No piece is too long, even after rounding, and a stitch that's short enough stays whole.
   claim is_within(from, result[0], limit)
@@ -64,11 +67,6 @@ fn along(from: Point, to: Point, piece: Size, pieces: Size) -> Point {
 // ## Proofs
 
 spec fn fits(x: Int, y: Int, limit: Int) -> Bool { x * x + y * y <= limit * limit }
-
-spec fn is_along(end: Point, from: Point, to: Point, piece: Int, pieces: Int) -> Bool {
-  is_nearest(end.x - from.x, (to.x - from.x) * piece, pieces)
-    and is_nearest(end.y - from.y, (to.y - from.y) * piece, pieces)
-}
 
 proof fn piece_fits(
   start: Point,
