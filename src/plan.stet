@@ -72,6 +72,22 @@ pub spec fn follows(
   }
 }
 
+// Whether `at` is where a stitch is placed, or on the line that's sewn to it.
+pub spec fn needs_needle_at(
+  stitches: [Stitch],
+  index: Size,
+  placement: Placement,
+  at: Point,
+) -> Bool {
+  stitch = stitches.get(index) else return false
+  to = placement.locate(stitch.at)
+  if at == to { return true }
+  before = stitches.get(index - 1) else return false
+  stitch.link is :sew and stitch.block == before.block and any pieces: Size {
+    any piece in 1..=pieces { is_along(at, placement.locate(before.at), to, piece, pieces) }
+  }
+}
+
 pub fn Plan.new(
   design: Design,
   placement: Placement,
@@ -94,6 +110,22 @@ pub fn Plan.new(
 
   // The plan has the design's stitches in order, with nothing between them but even pieces.
   claim if succeeds { follows(result.legs, design.stitches, placement, limits) }
+
+  // The needle crosses the design's own JUMP or TRIM in one move without sewing, and a TRIM is cut.
+  claim if succeeds {
+    every index, stitch in design.stitches {
+      if stitch.link is not :sew {
+        result.legs[index] is [drop] and (drop.link is :trim or drop.link == stitch.link)
+      }
+    }
+  }
+
+  // A design is only refused for the hoop if the stitch that's named does come too close to it.
+  claim if fails Refusal.hits_hoop(number, at) {
+    0 < number <= design.stitches.size
+      and not is_safe(hoop, at)
+      and needs_needle_at(design.stitches, number - 1, placement, at)
+  }
 
   var drops = List<Drop>()
   spec var legs = List<List<Drop>>()
