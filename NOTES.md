@@ -25,6 +25,6 @@ SPEC.md is a brief, so these were decided here.
 - A swap uses an empty needle first, then a second spool of a color, and then the spool that's needed last. Loading an empty needle counts as a swap.
 - The machine picks needles from what's loaded as it sews, so after a break or an unplanned `LOAD`, its swaps may differ from `PLAN`'s. Spools stay on from one job to the next.
 - Until a break is noticed, other needles still sew, and so does a new spool on the broken one. Those stitches are sewn again after backing up.
-- A break can only be asked for at a stitch that's still ahead, and belongs to one job. If the thread is already broken there, it waits for the next pass. If two breaks overlap, the stop names the one that's noticed first.
+- A break can only be asked for at a stitch that's still ahead, and belongs to one job. If the thread is already broken there, it waits for the next pass. If two breaks overlap, the stop names the one that's noticed first, or in a tie the one that broke first.
 - `REPORT` shows missed stitches even before the machine has noticed them.
 - Blank lines are ignored. A caller who is silent for a minute partway through a line or a design is disconnected.

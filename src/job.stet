@@ -49,6 +49,19 @@ pub type Job {
     is_sewn(@log, @plan, @next) or ends_with_caught(@log, @log.size, @next - 1)
   }
 
+  // The machine never stops for a needle that hasn't missed a stitch.
+  claim if @gap is some(gap) { has_missed(@log, gap.alarm) }
+  claim if @alarm is some(alarm) { has_missed(@log, alarm) }
+
+// Whether the alarm's needle had no thread at the stitch where it's noticed, or a few before.
+pub spec fn has_missed(log: [Stroke], alarm: Alarm) -> Bool {
+  any stroke in log {
+    stroke.needle == alarm.needle
+      and not stroke.is_caught
+      and stroke.stitch <= alarm.noticed_at <= stroke.stitch + max_delay
+  }
+}
+
 // Whether the stitch is in the cloth, and joined to the one before it as the plan says.
 pub spec fn is_sewn(log: [Stroke], plan: Plan, stitch: Int) -> Bool {
   any index, stroke in log {
@@ -76,6 +89,8 @@ pub fn Job.state(self, rack: Rack) -> State {
   claim if result is :needs_thread(_) {
     every stitch in 0..@next { is_sewn(@log, @plan, stitch) }
   }
+
+  claim if result is :needs_thread(alarm) { has_missed(@log, alarm) }
 
   // A finished napkin has no gap.
   claim if result is :done {
@@ -136,6 +151,12 @@ fn Job.make_stroke(edit self, needle: Size, color: Color) {
 
 // Adds a break at `stitch` to the gap. The alarm is raised when the first of its breaks is noticed.
 fn widen(take gap: Gap?, stitch: Size, alarm: Alarm) -> Gap {
+  // The stop names the needle of that same break. In a tie, it's the one that broke first.
+  claim match old gap {
+    some(earlier) if earlier.alarm.noticed_at <= alarm.noticed_at => result.alarm == earlier.alarm
+    else => result.alarm == alarm
+  }
+
   earlier = gap else return Gap { first_missed: stitch, alarm, broken_needles: [alarm.needle] }
   Gap {
     first_missed: earlier.first_missed,

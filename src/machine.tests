@@ -21,19 +21,21 @@ data Model {
   next: Int = 1,
   breaks: List<(Int, Delay)> = [],
   broken: Set<Int> = Set(),
-  sensor_trips_at: List<Int> = [],
-  is_stopped: Bool = false,
+  sensors: List<(Int, Int)> = [],  // each broken needle, and the stitch at which it will be noticed
+  stop: Text? = none,
+  break_count: Int = 0,
   strokes: List<Text> = [],
   caught: List<Int> = [],
 }
 
 fn Model.sew_one(edit self) {
-  if @is_stopped or @next > @shades.size { return }
+  if @stop is not none or @next > @shades.size { return }
   shade = @shades[@next - 1]
   needle = @spools.find(shade) else return
   stitch = @next
   if not @broken.has(needle) and @breaks.find_where(each => each.0 == stitch) is some(found) {
-    @sensor_trips_at.push(stitch + @breaks.remove(found).1)
+    @sensors.push((needle, min(stitch + @breaks.remove(found).1, @shades.size)))
+    @break_count += 1
     @broken.add(needle)
   }
 
@@ -41,8 +43,11 @@ fn Model.sew_one(edit self) {
   @strokes.push("{needle + 1} {shade.name} {verb} {stitch} {stitch} 0")
   if not @broken.has(needle) { @caught.push(stitch) }
 
-  @is_stopped = @sensor_trips_at.any(due => due == stitch or stitch == @shades.size)
-  @next = if @is_stopped { max(stitch - 6, 1) } else { stitch + 1 }
+  @next += 1
+  if @sensors.first_where(((_, due)) => due == stitch) is some((broken, _)) {
+    @next = max(stitch - 6, 1)
+    @stop = "OK BREAK needle={broken + 1} noticed={stitch} next={@next}"
+  }
 }
 
 fn load_both(edit machine: Machine, edit model: Model, needle: Int, shade: Shade) {
@@ -72,14 +77,17 @@ fn take_step(edit machine: Machine, edit model: Model, step: Step) {
       }
       :needs_thread(_) => {
         machine.rethread()
-        model = Model { ..model, broken: Set(), sensor_trips_at: [], is_stopped: false }
+        model = Model { ..model, broken: Set(), sensors: [], stop: none }
       }
       :ready(_) | :done | :canceled => {}
     }
   }
 
   expect machine.last_job().next + 1 == model.next
-  expect (state_of(machine) is :needs_thread(_)) == model.is_stopped
+  expect (state_of(machine) is :needs_thread(_)) == (model.stop is not none)
+  if model.stop is some(stop) {
+    expect replies.status(machine.last_job(), machine.needles()) == stop
+  }
 }
 
 fn state_of(machine: Machine) -> State { machine.last_job().state(machine.needles()) }
@@ -129,6 +137,7 @@ fn expect_same_napkin(edit machine: Machine, edit model: Model) {
   total = model.shades.size
   missed = strokes.size - model.caught.size
   expect report.contains(" sewn={total} resewn={model.caught.size - total} missed={missed} ")
+  expect report.contains(" breaks={model.break_count}\n")
 
   // Thread runs between every two neighbors of one color, and no others.
   for stitch in 2..=total {

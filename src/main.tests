@@ -250,6 +250,22 @@ test "a break is noticed late, and the machine backs up to before it" with scena
   })
 }
 
+test "when breaks overlap, the stop names the one that's noticed first" with scenarios {
+  // The gold breaks at stitch 11 and the navy at 12, with these delays.
+  cases = [
+    (5, 1, "needle=2 noticed=13 next=7"),
+    (2, 4, "needle=1 noticed=13 next=7"),
+    (3, 2, "needle=1 noticed=14 next=8"),
+  ]
+  with_server(() => {
+    set_up("gold navy", two_lines)
+    for (gold, navy, stop) in cases {
+      expect ask("START\nBREAK 11 {gold}\nBREAK 12 {navy}") == "OK READY next=1\nOK\nOK"
+      expect ask("SEW\nRETHREAD\nSEW") == "OK BREAK {stop}\nOK\nOK DONE"
+    }
+  })
+}
+
 test "backing up over a swap asks for the old spool again" with scenarios {
   with_server(() => {
     set_up("gold", two_lines)
