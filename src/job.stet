@@ -36,6 +36,16 @@ pub type Job {
       and stroke.color == @plan.colors[@plan.drops[stroke.stitch].block]
   }
 
+  // Thread only runs from one stitch to the next, and as the plan says. So it's cut at each of the
+  // plan's trims, and whenever the machine backs up.
+  claim every index, stroke in @log {
+    if index > 0 and @log[index - 1].stitch == stroke.stitch - 1 {
+      @plan.drops.get(stroke.stitch)?.link == stroke.link
+    } else {
+      stroke.link is :trim
+    }
+  }
+
   // Nothing is missing behind the needle, apart from a gap that's about to be noticed.
   claim every stitch in 0..(@gap?.first_missed else @next) { is_sewn(@log, @plan, stitch) }
   claim if @gap is some(gap) {
@@ -97,6 +107,13 @@ pub fn Job.state(self, rack: Rack) -> State {
     every stitch in 0..@plan.drops.size { is_sewn(@log, @plan, stitch) }
   }
 
+  // A swap is only asked for when no needle has the next stitch's color, and it loads that color.
+  claim if result is :needs_swap(swap) {
+    @next < @plan.drops.size
+      and swap.load == @plan.colors[@plan.drops[@next].block]
+      and not rack.spools.has(swap.load)
+  }
+
   if @is_canceled { return :canceled }
   if @alarm is some(alarm) { return :needs_thread(alarm) }
   block = @plan.drops.get(@next)?.block else return :done
@@ -116,6 +133,14 @@ fn Job.next_link(self) -> Link {
 // Makes `count` strokes, or fewer if the job ends or needs the operator.
 pub fn Job.sew(edit self, rack: Rack, count: Size) {
   claim identical(@plan, old @plan)
+  claim @log.size <= old @log.size + count
+  claim @log.size == old @log.size + count or @state(rack) is not :ready(_)
+
+  // The log only grows, and has the spool that was really on each needle.
+  claim (old @log).is_prefix_of(@log)
+  claim every index in old @log.size..@log.size {
+    @log[index].needle < rack.spools.size and rack.spools[@log[index].needle] == @log[index].color
+  }
 
   for _ in 0..count {
     :ready(needle) = @state(rack) else return
@@ -127,6 +152,10 @@ fn Job.make_stroke(edit self, needle: Size, color: Color) {
   proved require @next < @plan.drops.size and @alarm is none
   proved require color == @plan.colors[@plan.drops[@next].block]
   claim identical(@plan, old @plan)
+  claim @log.last() is some(made)
+    and @log == old @log + [made]
+    and made.needle == needle
+    and made.color == color
 
   stitch = @next
   link = @next_link()
@@ -198,10 +227,25 @@ pub data Tally {
   missed: Size,  // strokes that had no thread
 }
 
+pub spec fn was_caught(log: [Stroke], stitch: Int) -> Bool {
+  any stroke in log { stroke.stitch == stitch and stroke.is_caught }
+}
+
 pub fn Job.tally(self) -> Tally {
+  // A stitch only counts as sewn if some stroke at it caught the thread.
+  claim result.sewn == range_list(0, @plan.drops.size).count(stitch => was_caught(@log, stitch))
+  claim result.missed == @log.count(stroke => not stroke.is_caught)
+  claim result.sewn + result.resewn + result.missed == @log.size
+
   var is_in_cloth = List.filled(@plan.drops.size, false)
   var tally = Tally { sewn: 0, resewn: 0, missed: 0 }
-  for stroke in @log {
+  for index, stroke in @log {
+    invariant is_in_cloth.size == @plan.drops.size
+    invariant every stitch, is_in in is_in_cloth { is_in == was_caught(@log[..index], stitch) }
+    invariant tally.sewn == is_in_cloth.count(is_in => is_in)
+    invariant tally.missed == @log[..index].count(each => not each.is_caught)
+    invariant tally.sewn + tally.resewn + tally.missed == index
+
     if not stroke.is_caught {
       tally.missed += 1
     } else if is_in_cloth[stroke.stitch] {
