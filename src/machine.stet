@@ -4,7 +4,7 @@ import ./faults { Delay }
 import ./hoop { Hoop }
 import ./job { Job }
 import ./placement { Placement }
-import ./plan { JumpLimit, Limits, Plan }
+import ./plan { follows, JumpLimit, Limits, Plan }
 import ./rack { Rack }
 import ./refusal { Refusal }
 import ./split { StitchLimit }
@@ -18,22 +18,48 @@ pub type Setting =
   | max_jump(JumpLimit)
 
 pub type Machine {
-  hoop: Hoop? = none,
-  rack: Rack? = none,
-  design: Design? = none,
-  placement: Placement = placement.centered,
-  limits: Limits = Limits {},
+  pub readonly hoop: Hoop? = none,
+  pub readonly rack: Rack? = none,
+  pub readonly design: Design? = none,
+  pub readonly placement: Placement = placement.centered,
+  pub readonly limits: Limits = Limits {},
   job: Job? = none,  // the job that's under way, or else the last one
 }
   // A job only ever sews in the hoop that it was checked against.
   claim if @job is some(job) and job.is_under_way() { @hoop == job.plan.hoop }
+
+  // And it sews the design that's set up, with that placement and those limits.
+  claim if @job is some(job) and job.is_under_way() {
+    @design is some(design)
+      and job.plan.limits == @limits
+      and job.plan.colors == design.colors
+      and follows(job.plan.legs, design.stitches, @placement, @limits)
+  }
 
   // So a command that has moved a job on can always give its status.
   claim if @job is not none { @rack is not none }
 
 pub fn Machine.new() -> Machine { Machine {} }
 
+// Whether the setting has been taken, and nothing else has changed.
+pub spec fn takes_setting(before: Machine, after: Machine, setting: Setting) -> Bool {
+  limits = before.limits
+  match setting {
+    :hoop(hoop) => identical(after, Machine { ..before, hoop })
+    :needles(rack) => identical(after, Machine { ..before, rack })
+    :design(design) => identical(after, Machine { ..before, design })
+    :placement(placement) => identical(after, Machine { ..before, placement })
+    :max_stitch(max_stitch) =>
+      identical(after, Machine { ..before, limits: Limits { ..limits, max_stitch } })
+    :max_jump(max_jump) =>
+      identical(after, Machine { ..before, limits: Limits { ..limits, max_jump } })
+  }
+}
+
 pub fn Machine.set(edit self, take setting: Setting) {
+  claim fails == (old @job is some(job) and job.is_under_way())
+  claim if succeeds { takes_setting(old self, self, old setting) }
+
   @check_not_busy()
   match take setting {
     :hoop(hoop) => @hoop = hoop
@@ -62,6 +88,9 @@ pub fn Machine.plan(self) -> Plan {
 // Begins a job on a fresh napkin.
 pub fn Machine.start(edit self) {
   claim if fails { identical(self, old self) }
+  claim if succeeds {
+    @job is some(job) and job.is_under_way() and job.log.is_empty()
+  }
 
   @check_not_busy()
   plan = @plan()
@@ -92,6 +121,13 @@ pub fn Machine.cancel(edit self) {
 
 // `number` counts from 1.
 pub fn Machine.load(edit self, number: Int, color: Color) {
+  claim if succeeds {
+    old @rack is some(before)
+      and @rack is some(after)
+      and 0 < number <= before.spools.size
+      and after.spools == before.spools.with_item_at(number - 1, color)
+  }
+
   edit rack = @rack else fail Refusal.missing("NEEDLES")
   if not (1 <= number <= rack.spools.size) { fail Refusal.range("the needle", 1, rack.spools.size) }
 

@@ -3,7 +3,7 @@ import net
 import tasks
 import server/listener { Connection }
 import ./design { Design, Draft }
-import ./machine { Machine }
+import ./machine { Machine, takes_setting }
 import ./protocol { Command }
 import ./refusal { Refusal }
 import ./replies
@@ -50,6 +50,17 @@ fn run(edit machine: Machine, take command: Command, edit connection: Connection
   // A command that's refused changes nothing.
   claim if fails { identical(machine, old machine) }
 
+  // The setup is just what the caller has sent.
+  claim if succeeds {
+    match old command {
+      :set(setting) => takes_setting(old machine, machine, setting)
+      :design =>
+        machine.design is some(design) and takes_setting(old machine, machine, :design(design))
+      :load(..) => keeps_layout(old machine, machine)
+      else => keeps_layout(old machine, machine) and machine.rack == old machine.rack
+    }
+  }
+
   match take command {
     :set(setting) => machine.set(setting)
     :design => machine.set(:design(read_design(edit connection)))
@@ -79,6 +90,13 @@ fn run(edit machine: Machine, take command: Command, edit connection: Connection
   }
 
   "OK"
+}
+
+spec fn keeps_layout(before: Machine, after: Machine) -> Bool {
+  after.hoop == before.hoop
+    and after.design == before.design
+    and after.placement == before.placement
+    and after.limits == before.limits
 }
 
 fn status(machine: Machine) -> Text { replies.status(machine.last_job(), machine.needles()) }
