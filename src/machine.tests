@@ -1,4 +1,5 @@
 // Runs generated jobs beside a plain model of the needles and the thread sensor.
+import ./design { Link }
 import ./job { State }
 import ./replies
 import ./samples { design_of, square_hoop }
@@ -14,9 +15,11 @@ type Step =
   | load(needle: Few, shade: Shade)
   | help  // The operator does what the machine asks.
 
-// Stitch n is at x = n, and `shades[n - 1]` is its color.
+// Stitch n is at x = n, `shades[n - 1]` is its color, and `links[n - 1]` is how the design gets to
+// it.
 data Model {
   shades: List<Shade>,
+  links: List<Link>,
   spools: List<Shade?>,
   next: Int = 1,
   breaks: List<(Int, Delay)> = [],
@@ -26,6 +29,9 @@ data Model {
   break_count: Int = 0,
   strokes: List<Text> = [],
   caught: List<Int> = [],
+  is_cut: Bool = true,  // whether the thread has been trimmed since the last stroke
+  thread: Text = "",    // the last NEEDLE line
+  listing: Text = "",
 }
 
 fn Model.sew_one(edit self) {
@@ -43,11 +49,26 @@ fn Model.sew_one(edit self) {
   @strokes.push("{needle + 1} {shade.name} {verb} {stitch} {stitch} 0")
   if not @broken.has(needle) { @caught.push(stitch) }
 
+  thread = "NEEDLE {needle + 1} {shade.name}\n"
+  if not @is_cut and @links[stitch - 1] is :jump { @listing.add("JUMP\n") }
+  if thread != @thread { @listing.add(thread) }
+  @listing.add("{verb} {stitch} {stitch} 0\n")
+  @thread = thread
+
   @next += 1
   if @sensors.first_where(((_, due)) => due == stitch) is some((broken, _)) {
     @next = max(stitch - 6, 1)
     @stop = "OK BREAK needle={broken + 1} noticed={stitch} next={@next}"
   }
+
+  @is_cut = @stop is not none or @shades.get(stitch) != shade or @links[stitch] is :trim
+  if @is_cut { @listing.add("TRIM\n") }
+}
+
+fn Model.report(self) -> Text {
+  sewn = Set.of(@caught).size
+  counts = "sewn={sewn} resewn={@caught.size - sewn} missed={@strokes.size - @caught.size}"
+  "OK stitches={@shades.size} {counts} breaks={@break_count}\n{@listing}END"
 }
 
 fn load_both(edit machine: Machine, edit model: Model, needle: Int, shade: Shade) {
@@ -68,10 +89,16 @@ fn take_step(edit machine: Machine, edit model: Model, step: Step) {
       machine.add_break(stitch, delay)
       model.breaks.push((stitch, delay))
     }
-    :load(needle, shade) => load_both(edit machine, edit model, needle, shade) catch :mid_thread
-      | :range(..) {}
+    :load(needle, shade) => if needle > model.spools.size {
+      expect machine.load(needle, shade.name) fails :range(..)
+    } else if model.is_cut {
+      load_both(edit machine, edit model, needle, shade)
+    } else {
+      expect machine.load(needle, shade.name) fails :mid_thread
+    }
     :help => match state_of(machine) {
       :needs_swap(swap) => {
+        expect swap.remove == model.spools[swap.needle].map(shade => Text(shade.name))
         expect swap.load == model.shades[model.next - 1].name
         load_both(edit machine, edit model, swap.needle + 1, model.shades[model.next - 1])
       }
@@ -92,11 +119,20 @@ fn take_step(edit machine: Machine, edit model: Model, step: Step) {
 
 fn state_of(machine: Machine) -> State { machine.last_job().state(machine.needles()) }
 
-fn start_job(shades: [Shade], needles: Few) -> Machine {
-  lines = List.filled_by(shades.size, i => "COLOR {shades[i].name}; STITCH {i + 1} 0")
+table link_line(link: Link) -> Str {
+  :sew  => ""
+  :jump => "JUMP;"
+  :trim => "TRIM;"
+}
+
+fn start_job(model: Model) -> Machine {
+  lines = List.filled_by(
+    model.shades.size,
+    i => "{link_line(model.links[i])} COLOR {model.shades[i].name}; STITCH {i + 1} 0",
+  )
   var machine = Machine()
   machine.set(:hoop(square_hoop))
-  machine.set(:needles(Rack(List.filled(needles, none))))
+  machine.set(:needles(Rack(List.filled(model.spools.size, none))))
   machine.set(:design(design_of(lines.join(";"))))
   machine.start()
   machine
@@ -134,28 +170,33 @@ fn expect_same_napkin(edit machine: Machine, edit model: Model) {
   }
 
   expect strokes == model.strokes
+  expect report == model.report()
   total = model.shades.size
   missed = strokes.size - model.caught.size
   expect report.contains(" sewn={total} resewn={model.caught.size - total} missed={missed} ")
-  expect report.contains(" breaks={model.break_count}\n")
 
-  // Thread runs between every two neighbors of one color, and no others.
+  // Thread runs between every two neighbors of one color that the design joins, and no others.
   for stitch in 2..=total {
-    expect joined.has(stitch) == (model.shades[stitch - 1] == model.shades[stitch - 2])
+    is_same_color = model.shades[stitch - 1] == model.shades[stitch - 2]
+    expect joined.has(stitch) == (is_same_color and model.links[stitch - 1] is :sew)
   }
 }
 
-type Blocks = List<(Shade, Several)> where 1 <= it.size <= 10
+type Blocks = List<(Link, Shade, Several)> where 1 <= it.size <= 10
 
 test "a job agrees with the model, and leaves no gap" (
   blocks: Blocks,
   needles: Few,
   steps: List<Step>,
 ) {
-  shades = blocks.flat_map(((shade, length)) => List.filled(length, shade))
-  var machine = start_job(shades, needles)
-  var model = Model { shades, spools: List.filled(needles, none) }
-  for step in steps { take_step(edit machine, edit model, step) }
+  shades = blocks.flat_map(((_, shade, length)) => List.filled(length, shade))
+  links = blocks.flat_map(((link, _, length)) => [link] + List.filled(length - 1, Link.sew))
+  var model = Model { shades, links, spools: List.filled(needles, none) }
+  var machine = start_job(model)
+  for step in steps {
+    take_step(edit machine, edit model, step)
+    expect replies.report(machine.last_job()) == model.report()
+  }
 
   expect_same_napkin(edit machine, edit model)
 }
@@ -165,8 +206,8 @@ test "every pair of breaks in a short job is covered" {
   needles = each(1, 2, 3)
   for first in 0..12 * 6 {
     for second in 0..12 * 6 {
-      var machine = start_job(shades, needles)
-      var model = Model { shades, spools: List.filled(needles, none) }
+      var model = Model { shades, links: List.filled(12, :sew), spools: List.filled(needles, none) }
+      var machine = start_job(model)
       for choice in [first, second] {
         take_step(edit machine, edit model, :break_ahead(choice / 6 + 1, choice % 6))
       }
