@@ -201,6 +201,34 @@ test "a job agrees with the model, and leaves no gap" (
   expect_same_napkin(edit machine, edit model)
 }
 
+type Shades = List<Shade> where 1 <= it.size <= 30
+
+// rack.tests shows that PLAN's swaps are the fewest, and this that they're the ones asked for.
+test "a job with no breaks asks for the swaps that PLAN listed, and sews that listing" (
+  shades: Shades,
+  needles: Few,
+) {
+  var machine = start_job(Model {
+    shades,
+    links: List.filled_by(shades.size, i => Link.all[i % 3]),
+    spools: List.filled(needles, none),
+  })
+
+  listing = replies.plan_listing(machine.plan(), machine.needles()).lines()[1..]
+
+  var asked = List<Text>()
+  loop {
+    machine.sew(30)
+    :needs_swap(swap) = state_of(machine) else break
+    asked.push("SWAP needle={swap.needle + 1} remove={swap.remove else "-"} load={swap.load}")
+    machine.load(swap.needle + 1, swap.load)
+  }
+
+  expect asked.join("\n") == listing.filter(line => line.starts_with("SWAP")).join("\n")
+  expect replies.report(machine.last_job()).lines()[1..]
+    == listing.filter(line => not line.starts_with("SWAP"))
+}
+
 test "every pair of breaks in a short job is covered" {
   shades: List<Shade> = [:red, :red, :red, :red, :red, :red, :red, :blue, :blue, :gold, :red, :red]
   needles = each(1, 2, 3)

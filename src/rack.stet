@@ -34,9 +34,26 @@ pub data Swap { needle: Size, remove: Color?, load: Color }
 // the spool that's needed last takes the fewest swaps overall (Belady's rule for caches).
 pub fn Rack.swap_for(self, color: Color, later: [Color]) -> Swap {
   claim result.needle < @spools.size and result.load == color
+  claim result.remove == @spools[result.needle]
+
+  // An empty needle is used first, and then a second spool of a color. Otherwise no spool is needed
+  // later than the one that's given up.
+  claim match result.remove {
+    none => true
+    some(_) if @spools.has(none) => false
+    some(removed) => is_second_spool(@spools, result.needle) or every needle, spool in @spools {
+      not is_second_spool(@spools, needle)
+        and spool is some(kept)
+        and next_use(later, kept) <= next_use(later, removed)
+    }
+  }
 
   var best: Size = 0, best_wait = -1
   for needle, spool in @spools {
+    invariant best < @spools.size
+    invariant best_wait == if needle == 0 { -1 } else { wait_of(@spools, best, later) }
+    invariant every other in 0..needle { wait_of(@spools, other, later) <= best_wait }
+
     wait = match spool {
       none => later.size + 2
       some(loaded) if @needle_with(loaded) != needle => later.size + 1  // It's a second spool.
@@ -51,6 +68,12 @@ pub fn Rack.swap_for(self, color: Color, later: [Color]) -> Swap {
 
   Swap { needle: best, remove: @spools[best], load: color }
 }
+
+spec fn is_second_spool(spools: [Color?], needle: Size) -> Bool {
+  needle < spools.size and spools[..needle].has(spools[needle])
+}
+
+spec fn next_use(later: [Color], color: Color) -> Int { later.find(color) else later.size }
 
 // The needle that sews a block, and the swap that has to come first.
 pub data Assignment { needle: Size, swap: Swap? }
@@ -71,4 +94,12 @@ pub fn Rack.assign(self, colors: [Color]) -> List<Assignment> {
   }
 
   assignments
+}
+
+// ## Proofs
+
+spec fn wait_of(spools: [Color?], needle: Size, later: [Color]) -> Int {
+  loaded = spools.get(needle) else return -1
+  color = loaded else return later.size + 2
+  if is_second_spool(spools, needle) { later.size + 1 } else { next_use(later, color) }
 }

@@ -1,3 +1,5 @@
+import random
+
 fn swaps(spools: List<Color?>, colors: [Color]) -> List<Swap> {
   Rack(spools).assign(colors).filter_map(assignment => assignment.swap)
 }
@@ -59,4 +61,37 @@ test "every job of six blocks in four colors gets the right spools, by the fewes
       expect loaded[assignment.needle] == colors[block]
     }
   }
+}
+
+// Keeps the fewest swaps that leave each set of colors loaded, where a set is a bit for each color.
+fn fewest_swaps_from_empty(needles: Int, colors: [Int]) -> Int {
+  var costs = Map.of_pairs([(0, 0)])
+  for color in colors {
+    var next = Map<Int, Int>()
+    for loaded, cost in costs {
+      held = [0, 1, 2, 3, 4, 5, 6].map(each => 1 << each).filter(bit => (loaded & bit) != 0)
+      is_loaded = held.has(1 << color)
+      removals: List<Int> = if is_loaded or held.size < needles { [0] } else { held }
+      for removed in removals {
+        set = (loaded - removed) | (1 << color)
+        total = cost + Int(not is_loaded)
+        next[set] = min(next.get(set) else total, total)
+      }
+    }
+
+    costs = next
+  }
+
+  costs.values().min() else panic("there's always a way")
+}
+
+test "the longest jobs take the fewest swaps too" {
+  needles = each(2, 4, 6)
+  var rng = random.new(each(1, 2, 3))
+
+  // Two colors are rare, so the choice can depend on a block that's far ahead.
+  colors =
+    List.filled_by(1_000, _ => if rng.below(40) == 0 { 5 + rng.below(2) } else { rng.below(5) })
+  expect swaps(List.filled(needles, none), colors.map(color => "c{color}")).size
+    == fewest_swaps_from_empty(needles, colors)
 }
