@@ -133,6 +133,7 @@ fn Job.next_link(self) -> Link {
 // Makes `count` strokes, or fewer if the job ends or needs the operator.
 pub fn Job.sew(edit self, rack: Rack, count: Size) {
   claim identical(@plan, old @plan)
+  claim if not (old self).is_under_way() { identical(self, old self) }
   claim @log.size <= old @log.size + count
   claim @log.size == old @log.size + count or @state(rack) is not :ready(_)
 
