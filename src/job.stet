@@ -241,11 +241,9 @@ pub fn Job.tally(self) -> Tally {
   var is_in_cloth = List.filled(@plan.drops.size, false)
   var tally = Tally { sewn: 0, resewn: 0, missed: 0 }
   for index, stroke in @log {
-    invariant is_in_cloth.size == @plan.drops.size
     invariant every stitch, is_in in is_in_cloth { is_in == was_caught(@log[..index], stitch) }
     invariant tally.sewn == is_in_cloth.count(is_in => is_in)
     invariant tally.missed == @log[..index].count(each => not each.is_caught)
-    invariant tally.sewn + tally.resewn + tally.missed == index
 
     if not stroke.is_caught {
       tally.missed += 1

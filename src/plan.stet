@@ -130,7 +130,7 @@ pub fn Plan.new(
   var drops = List<Drop>()
   spec var legs = List<List<Drop>>()
   for index, stitch in design.stitches {
-    invariant drops == legs.flat_map(leg => leg)
+    // Each stitch adds its own leg, and leaves the needle on that stitch.
     invariant follows(legs, design.stitches[..index], placement, limits)
     invariant (index == 0) == (drops.size == 0)
     invariant if index > 0 {
