@@ -123,6 +123,8 @@ test "jumps are trimmed past 3 mm, or past the length that's set" with scenarios
     set_up("gold", "COLOR gold; STITCH 0 0; JUMP; STITCH 31 0")
     expect ask("PLAN").contains("STITCH 1 0 0\nTRIM\nSTITCH 2 31 0\n")
     expect ask("SET MAX-JUMP 31\nPLAN").contains("STITCH 1 0 0\nJUMP\nSTITCH 2 31 0\n")
+    expect ask("PLAN").starts_with("OK stitches=2 trims=1 ")
+    expect ask("SET MAX-JUMP 30\nPLAN").starts_with("OK\nOK stitches=2 trims=2 ")
     expect ask("SET SPEED 800") == "ERR usage SET MAX-STITCH length | MAX-JUMP length"
   })
 }
@@ -152,6 +154,17 @@ test "PLAN swaps spools when there are more colors than needles" with scenarios 
       END
       """
     expect ask("NEEDLES") == "ERR usage NEEDLES color ..."
+  })
+}
+
+test "the spool that's kept may be one that only the last of 1,000 blocks needs" with scenarios {
+  stripes = "COLOR navy; STITCH 0 0; COLOR rose; STITCH 0 0;".repeat(499)
+  with_server(() => {
+    for (last, swap) in [("gold", "needle=2 remove=tan"), ("tan", "needle=1 remove=gold")] {
+      set_up("gold tan rose", "{stripes} COLOR navy; STITCH 0 0; COLOR {last}; STITCH 0 0")
+      expect ask("PLAN").starts_with("OK stitches=1000 trims=1000 swaps=1\nSWAP {swap} load=navy\n")
+      expect ask("START\nCANCEL") == "OK SWAP {swap} load=navy next=1\nOK"
+    }
   })
 }
 
