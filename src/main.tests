@@ -67,6 +67,15 @@ test "a design gets one reply, which names its first bad line" with scenarios {
   })
 }
 
+test "only END by itself ends a design, with any space around it" with scenarios {
+  with_server(() => {
+    expect ask("DESIGN\r\nCOLOR red\r\nSTITCH 0 0\r\n END \r") == "OK"
+    expect ask("DESIGN\nCOLOR red\nSTITCH 0 0\nEND now\nSTART") == ""
+    expect ask("END")
+      == "ERR usage COLOR name | STITCH x y | JUMP | TRIM | END (line 3 of the design)"
+  })
+}
+
 test "an angle has up to two decimals" with scenarios {
   with_server(() => {
     for angle in ["0", "45", "-22.5", "359.99", "-360"] {
@@ -404,6 +413,19 @@ test "a line that isn't a command, or is too long, closes the connection" with s
     long = write_bytes("b", "HOOP {"9".repeat(9000)}\n", 1s)
     expect long.bytes() == "ERR line a line may have 8192 bytes\n"
     expect long.is_closed()
+  })
+}
+
+test "a caller may be idle for 15 minutes, but only for one partway through a design"
+    with scenarios {
+  with_server(() => {
+    expect ask("HOOP ROUND 1000", "idle") == "OK"
+    expect not write_bytes("idle", "", 899s).is_closed()
+    expect write_bytes("idle", "", 2s).is_closed()
+    for unfinished in ["HOOP ROU", "DESIGN\nCOLOR red\n"] {
+      expect not write_bytes(unfinished, unfinished, 59s).is_closed()
+      expect write_bytes(unfinished, "", 2s).is_closed()
+    }
   })
 }
 

@@ -103,8 +103,18 @@ fn status(machine: Machine) -> Text { replies.status(machine.last_job(), machine
 
 // Reads through END even after a bad line, so that the rest isn't taken for commands.
 fn read_design(edit connection: Connection) -> Design {
+  // A design with a bad line is never taken, since it would be sewn with that line left out.
+  claim if succeeds {
+    protocol.parse_instruction never failed and Draft.add never failed
+  }
+
   var draft = Draft(), refusal: Refusal? = none, line_number = 0
   loop {
+    // A bad line is remembered until END.
+    invariant if refusal is none {
+      protocol.parse_instruction never failed and Draft.add never failed
+    }
+
     if not tasks.yield_now() { fail listener.EndReason.aborted }
     line = connection.read_line(max_line_size)
     line_number += 1
