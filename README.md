@@ -113,19 +113,27 @@ The word after `ERR` is `usage`, `range`, `color`, `empty`, `limit`, `missing`, 
 A job may have 500,000 stitches after splitting, 1,000 blocks of color, 64 needles and 10,000 breaks. A hoop may be 2 m across, and a coordinate up to 10 m. The server allows 160 MB for each connection, and takes as many as fit in half of its memory.
 
 ## What's proved
-- **The hoop.** Every stitch of a plan, including those that splitting adds, has cloth for 1 mm on each side. A job sews only its plan's stitches, and the hoop can't change under it.
-- **Position.** Every stitch of the design is in the plan, in its block's color, within 0.05 mm along each axis of where the placement's sine and cosine put it. Splitting a stitch ends exactly on it, and each piece ends within 0.05 mm along each axis of its even share of the placed line.
-- **Thread.** No planned stitch is over `MAX-STITCH`, and a plan leaves no thread across a jump over `MAX-JUMP` or between two colors.
-- **Breaks.** When the machine stops for a break, every stitch before the one where it will resume is in the cloth, joined to the one before as planned. When it's done, all of them are.
-- **Color.** Every stroke in a job's log has the color that the plan gives its stitch.
+These hold for every input. They don't rule out a panic: indexes and arithmetic are checked as the server runs, and a failed check ends that connection.
+
+- **Commands.** A line that's taken means what its words say, including a hoop's shape, sides and corner. `PLACE`'s angle is only tested. A design with a bad line is never taken.
+- **Setup.** A setting changes only what it names, and no other command changes the setup, apart from `LOAD`'s one spool. A job under way has the plan of the hoop, design, placement and limits that are set.
+- **Refusals.** A command that's refused leaves the machine as it was. `ERR unknown` and `ERR line` also close the connection, and the machine goes with it.
+- **The hoop.** Every stitch of a plan, including those that splitting adds, has cloth for 1 mm on each side, and a job sews only its plan's stitches. If a design is refused for the hoop, the place that's named is too close to it, and is that stitch or on the line that's sewn to it.
+- **Position.** A plan has the design's stitches in order, each in its block's color, and within 0.05 mm along each axis of where the placement's sine and cosine put it. There's nothing between two of them but the pieces of a stitch that's too long. Each piece ends within 0.05 mm along each axis of its even share of the placed line, and the last one exactly on the stitch.
+- **Thread.** No planned stitch is over `MAX-STITCH`. A design's own `JUMP` or `TRIM` is never sewn across. A plan trims at each `TRIM`, color change and jump over `MAX-JUMP`, and nowhere else between two stitches. A job's log has those same jumps and trims, and a trim wherever it backed up.
+- **Breaks.** When the machine stops for a break, every stitch before the one where it will resume is in the cloth, joined to the one before as planned. When it's done, all of them are. The needle that a stop names did miss a stitch, there or in the five before.
+- **Color.** Every stroke in a job's log has the color that the plan gives its stitch. A swap is only asked for when no needle has the next stitch's color, and it loads that color.
+- **The report's counts.** `sewn` is the number of different stitches at which the log has a stroke with thread, `missed` is its strokes with none, and `resewn` is the rest.
 
 ## What's only tested
-- That the sine and cosine are right, for every angle that can be given.
-- That a design which fits is accepted, that a plan keeps its order and colors, and that it has no needless trims.
-- That the planned swaps are the fewest, against a search of every choice in small jobs.
-- That jobs finish, and that the report's lines and counts match a plain model, with generated breaks and operator mistakes.
-- That the log has the spool that was really on each needle, and misses the stitches that a break should cost.
-- Parsing, that each setting reaches the plan, the replies' wording, and the largest job on the built server (test/run.stet).
+- That the angle is read as it's written, and that its sine and cosine are right, for every angle that can be given.
+- That valid commands are taken and run the right operation, that a design's lines are collected through `END`, and the limits and timeouts.
+- That a design which fits isn't refused for its size, and that a stitch isn't split into many more pieces than it needs.
+- That the planned swaps are the fewest, against a search of every choice in small jobs and in some of 1,000 blocks, and that a job with no breaks asks for just those.
+- That jobs finish, which strokes a break costs, which of several breaks a stop names, and when `LOAD` is refused. A plain model predicts these, and the whole report, with generated breaks and operator mistakes.
+- That the machine sews with the spools that are on it.
+- The text of every reply, since the proofs stop at the plan, the log and the counts that it's written from.
+- That callers don't affect each other, and the largest job on the built server (test/run.stet).
 
 ## The code
 talk.stet reads commands with protocol.stet, runs them on a machine.stet, and answers with replies.stet. plan.stet turns a design.stet into stitches, with placement.stet, split.stet and hoop.stet. job.stet sews them, with the spools in rack.stet and the breaks in faults.stet.
