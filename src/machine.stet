@@ -121,12 +121,7 @@ pub fn Machine.cancel(edit self) {
 
 // `number` counts from 1.
 pub fn Machine.load(edit self, number: Int, color: Color) {
-  claim if succeeds {
-    old @rack is some(before)
-      and @rack is some(after)
-      and 0 < number <= before.spools.size
-      and after.spools == before.spools.with_item_at(number - 1, color)
-  }
+  claim if succeeds { loads_spool(old self, self, number, color) }
 
   edit rack = @rack else fail Refusal.missing("NEEDLES")
   if not (1 <= number <= rack.spools.size) { fail Refusal.range("the needle", 1, rack.spools.size) }
@@ -135,4 +130,12 @@ pub fn Machine.load(edit self, number: Int, color: Color) {
   if @job is some(job) and job.is_mid_thread() { fail Refusal.mid_thread }
   rack.load(number - 1, color)
   if edit @job is some(job) { job.note_new_spool(number - 1) }
+}
+
+// Whether the needle has this color, and the others have what they had.
+pub spec fn loads_spool(before: Machine, after: Machine, number: Int, color: Color) -> Bool {
+  before.rack is some(earlier)
+    and after.rack is some(rack)
+    and 0 < number <= earlier.spools.size
+    and rack.spools == earlier.spools.with_item_at(number - 1, color)
 }

@@ -3,7 +3,7 @@ import net
 import tasks
 import server/listener { Connection }
 import ./design { Design, Draft }
-import ./machine { Machine, takes_setting }
+import ./machine { loads_spool, Machine, takes_setting }
 import ./protocol { Command }
 import ./refusal { Refusal }
 import ./replies
@@ -56,7 +56,8 @@ fn run(edit machine: Machine, take command: Command, edit connection: Connection
       :set(setting) => takes_setting(old machine, machine, setting)
       :design =>
         machine.design is some(design) and takes_setting(old machine, machine, :design(design))
-      :load(..) => keeps_layout(old machine, machine)
+      :load(needle, color) =>
+        keeps_layout(old machine, machine) and loads_spool(old machine, machine, needle, color)
       else => keeps_layout(old machine, machine) and machine.rack == old machine.rack
     }
   }
