@@ -416,6 +416,18 @@ test "a line that isn't a command, or is too long, closes the connection" with s
   })
 }
 
+test "a color that isn't UTF-8 is refused, and the job goes on" with scenarios {
+  with_server(() => {
+    set_up("gold", two_lines)
+    expect ask("START\nSEW") == "OK READY next=1\nOK SWAP needle=1 remove=gold load=navy next=12"
+
+    // This is "crème" in Latin-1.
+    refused = write_bytes("shop", concat(["LOAD 1 cr", [0xe8], "me\n"]), 1s)
+    expect refused.bytes() == "ERR color a color is a printable word of up to 64 bytes\n"
+    expect ask("LOAD 1 navy\nSEW") == "OK\nOK DONE"
+  })
+}
+
 test "a caller may be idle for 15 minutes, but only for one partway through a design"
     with scenarios {
   with_server(() => {
