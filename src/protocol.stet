@@ -25,6 +25,9 @@ pub type Command =
 pub fn parse_command(line: [u8]) -> Command {
   claim if succeeds { spells_command(line.word_list(), result) }
 
+  // `unknown` costs callers their machine, so it's never for a mistake in a command's arguments.
+  claim (fails Refusal.unknown) == not begins_with_verb(line.word_list())
+
   text = line.utf8() else fail Refusal.unknown
   words = text.words().list()
   [verb, ..] = words else fail Refusal.unknown
@@ -159,6 +162,12 @@ fn parse_number(word: Str, what: Str, low: Int, high: Int) -> Int {
 }
 
 // ## What the words mean
+
+spec fn begins_with_verb(words: [[u8]]) -> Bool {
+  [verb, ..] = words else return false
+  verb is "HOOP" | "NEEDLES" | "DESIGN" | "PLACE" | "SET" | "PLAN" | "START" | "SEW" | "LOAD"
+    | "BREAK" | "RETHREAD" | "CANCEL" | "STATUS" | "REPORT"
+}
 
 spec fn spells_command(words: [[u8]], command: Command) -> Bool {
   match command {
