@@ -28,8 +28,7 @@ pub fn parse_command(line: [u8]) -> Command {
   // `unknown` costs callers their machine, so it's never for a mistake in a command's arguments.
   claim (fails Refusal.unknown) == not begins_with_verb(line.word_list())
 
-  text = line.utf8() else fail Refusal.unknown
-  words = text.words().list()
+  words = line.words().list()
   [verb, ..] = words else fail Refusal.unknown
   arguments = words[1..]
   match verb {
@@ -55,7 +54,7 @@ pub fn parse_command(line: [u8]) -> Command {
 pub fn parse_instruction(line: [u8]) -> Instruction {
   claim if succeeds { spells_instruction(line.word_list(), result) }
 
-  match line.utf8()?.words().list() else [] {
+  match line.words().list() {
     ["STITCH", x, y] => :stitch(parse_offset(x, y))
     ["COLOR", name] => :color(parse_color(name))
     ["JUMP"] => :jump
@@ -64,12 +63,12 @@ pub fn parse_instruction(line: [u8]) -> Instruction {
   }
 }
 
-fn alone(verb: Str, arguments: [Str], take command: Command) -> Command {
-  if not arguments.is_empty() { fail Refusal.usage(verb) }
+fn alone(verb: [u8], arguments: [[u8]], take command: Command) -> Command {
+  if not arguments.is_empty() { fail Refusal.usage(verb.utf8_lossy()) }
   command
 }
 
-fn parse_hoop(arguments: [Str]) -> Hoop {
+fn parse_hoop(arguments: [[u8]]) -> Hoop {
   claim if succeeds { spells_hoop(arguments, result) }
   claim every sent: Hoop {
     if spells_hoop(arguments, sent) { succeeds }
@@ -85,31 +84,31 @@ fn parse_hoop(arguments: [Str]) -> Hoop {
   }
 }
 
-fn parse_rectangle(width_word: Str, height_word: Str, corner_word: Str) -> Hoop {
+fn parse_rectangle(width_word: [u8], height_word: [u8], corner_word: [u8]) -> Hoop {
   width = parse_span(width_word)
   height = parse_span(height_word)
   corner = parse_number(corner_word, "the corner's radius", 0, min(width, height) / 2)
   :rectangle(Rectangle { width, height, corner })
 }
 
-fn parse_span(word: Str) -> Span { parse_number(word, "a hoop's size", 1, hoop.max_span) }
+fn parse_span(word: [u8]) -> Span { parse_number(word, "a hoop's size", 1, hoop.max_span) }
 
-fn parse_rack(arguments: [Str]) -> Rack {
+fn parse_rack(arguments: [[u8]]) -> Rack {
   claim if succeeds { spells_rack(arguments, result) }
 
   if arguments.is_empty() { fail Refusal.usage("NEEDLES color ...") }
   Rack(arguments.map(word => if word == "-" { none } else { some(parse_color(word)) }))
 }
 
-fn parse_placement(arguments: [Str]) -> Placement {
+fn parse_placement(arguments: [[u8]]) -> Placement {
   claim if succeeds { spells_placement(arguments, result) }
 
   [x, y, angle] = arguments else fail Refusal.usage("PLACE x y degrees")
-  degrees = Hundredths.read(angle) else fail Refusal.bad_angle
+  degrees = Hundredths.read(angle.utf8_lossy()) else fail Refusal.bad_angle
   Placement(parse_offset(x, y), Degrees.of(degrees) else fail Refusal.bad_angle)
 }
 
-fn parse_limit(arguments: [Str]) -> Setting {
+fn parse_limit(arguments: [[u8]]) -> Setting {
   match arguments {
     ["MAX-STITCH", length] =>
       :max_stitch(parse_number(length, "MAX-STITCH", split.min_stitch_limit, geometry.max_reach))
@@ -118,7 +117,7 @@ fn parse_limit(arguments: [Str]) -> Setting {
   }
 }
 
-fn parse_sew(arguments: [Str]) -> Command {
+fn parse_sew(arguments: [[u8]]) -> Command {
   match arguments {
     [] => :sew(design.max_stitches)
     [count] => :sew(parse_number(count, "the count", 1, design.max_stitches))
@@ -126,7 +125,7 @@ fn parse_sew(arguments: [Str]) -> Command {
   }
 }
 
-fn parse_load(arguments: [Str]) -> Command {
+fn parse_load(arguments: [[u8]]) -> Command {
   if arguments is [needle, color] and needle.to_int() is some(number) {
     return :load(number, parse_color(color))
   }
@@ -134,7 +133,7 @@ fn parse_load(arguments: [Str]) -> Command {
   fail Refusal.usage("LOAD needle color")
 }
 
-fn parse_break(arguments: [Str]) -> Command {
+fn parse_break(arguments: [[u8]]) -> Command {
   match arguments {
     [stitch] if stitch.to_int() is some(number) => :break_thread(number, faults.usual_delay)
     [stitch, delay] if stitch.to_int() is some(number) =>
@@ -143,17 +142,18 @@ fn parse_break(arguments: [Str]) -> Command {
   }
 }
 
-fn parse_offset(x: Str, y: Str) -> Offset { Offset { x: parse_reach(x), y: parse_reach(y) } }
+fn parse_offset(x: [u8], y: [u8]) -> Offset { Offset { x: parse_reach(x), y: parse_reach(y) } }
 
-fn parse_reach(word: Str) -> Reach {
+fn parse_reach(word: [u8]) -> Reach {
   parse_number(word, "a coordinate", -geometry.max_reach, geometry.max_reach)
 }
 
-fn parse_color(word: Str) -> Color {
-  Color.of(word) else fail Refusal.bad_color(design.max_color_size)
+fn parse_color(word: [u8]) -> Color {
+  if word.utf8() is some(name) and Color.of(name) is some(color) { return color }
+  fail Refusal.bad_color(design.max_color_size)
 }
 
-fn parse_number(word: Str, what: Str, low: Int, high: Int) -> Int {
+fn parse_number(word: [u8], what: Str, low: Int, high: Int) -> Int {
   claim succeeds == (parsed_int(word) is some(number) and low <= number <= high)
   claim if succeeds { low <= result <= high and spells_number(word, result) }
 

@@ -35,7 +35,8 @@ test "a command with the wrong words is refused" {
 }
 
 expect parse_command("start") fails :unknown
-expect parse_command(concat(["NEEDLES ", [0xff]])) fails :unknown
-expect parse_instruction(concat(["COLOR ", [0xff]])) fails :usage(_)
+expect parse_command(concat(["NEEDLES ", [0xff]])) fails :bad_color(64)
+expect parse_command(concat(["PLACE 0 0 45", [0xb0]])) fails :bad_angle
+expect parse_instruction(concat(["COLOR ", [0xff]])) fails :bad_color(64)
 expect parse_command("LOAD 1 -") fails :bad_color(64)
 expect parse_command("LOAD 1 {"x".repeat(64)}") succeeds
