@@ -428,6 +428,14 @@ test "a color that isn't UTF-8 is refused, and the job goes on" with scenarios {
   })
 }
 
+test "a design with a name after DESIGN is refused, and the earlier one stays" with scenarios {
+  with_server(() => {
+    set_up("gold navy", two_lines)
+    expect ask("DESIGN rose\nCOLOR red\nSTITCH 0 0\nEND") == "ERR usage DESIGN"
+    expect ask("PLAN").starts_with("OK stitches=22 ")
+  })
+}
+
 test "a caller may be idle for 15 minutes, but only for one partway through a design"
     with scenarios {
   with_server(() => {
