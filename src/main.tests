@@ -378,6 +378,54 @@ test "a caller whose commands are refused sews the same napkin as one who didn't
   })
 }
 
+// Each way to spoil one line of a request, that leaves the line's first word and any END alone.
+fn spoiled_forms(request: Str) -> List<List<u8>> {
+  lines = request.lines()
+  var forms = List<List<u8>>()
+  for index, line in lines {
+    if line == "END" { continue }
+    before = lines[..index].map(each => "{each}\n").join("")
+    after = lines[index + 1..].map(each => "{each}\n").join("")
+    for junk in [concat([[0xff]]), concat([[0]]), concat(["9".repeat(100)])] {
+      forms.push(concat([before, line, " ", junk, "\n", after]))
+      if line.contains(" ") { forms.push(concat([before, line, junk, "\n", after])) }
+    }
+  }
+
+  forms
+}
+
+test "a mistake in any request's arguments gets one refusal, and the machine stays" with scenarios {
+  requests = [
+    "HOOP ROUND 900",
+    "NEEDLES red",
+    "DESIGN\nCOLOR red\nJUMP\nTRIM\nSTITCH 1 1\nEND",
+    "PLACE 9 9 9",
+    "SET MAX-STITCH 9",
+    "SET MAX-JUMP 9",
+    "PLAN",
+    "START",
+    "SEW 1",
+    "STATUS",
+    "LOAD 1 red",
+    "BREAK 1 1",
+    "RETHREAD",
+    "CANCEL",
+    "REPORT",
+  ]
+  with_server(() => {
+    set_up("gold navy", two_lines)
+    before = ask("STATUS\nPLAN")
+    for request in requests {
+      for form in spoiled_forms(request) {
+        replies = write_bytes("shop", form, 1s).bytes().utf8_lossy()
+        expect replies.starts_with("ERR ") and replies.lines().size == 1
+        expect ask("STATUS\nPLAN") == before
+      }
+    }
+  })
+}
+
 test "a job's commands need a job, and a job needs needles" with scenarios {
   with_server(() => {
     expect ask("HOOP ROUND 1000\nDESIGN\nCOLOR red\nSTITCH 0 0\nEND") == "OK\nOK"
