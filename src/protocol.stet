@@ -50,6 +50,9 @@ pub fn parse_command(line: [u8]) -> Command {
   }
 }
 
+// Whether a design's lines come after this one, even if it's refused.
+pub fn begins_design(line: [u8]) -> Bool { line.words().list() is ["DESIGN", ..] }
+
 // Parses one of the lines between DESIGN and END.
 pub fn parse_instruction(line: [u8]) -> Instruction {
   claim if succeeds { spells_instruction(line.word_list(), result) }

@@ -31,7 +31,7 @@ pub fn handle_connection(edit connection: Connection) {
 
     var reply = run(
       edit machine,
-      protocol.parse_command(line),
+      parse_or_skip(line, edit connection),
       edit connection,
     ) catch Refusal(refusal) {
       connection.send("ERR {refusal.explain()}\n")
@@ -43,6 +43,17 @@ pub fn handle_connection(edit connection: Connection) {
 
     reply.push('\n')
     connection.send(reply)
+  }
+}
+
+// A caller sends a design's lines without waiting, so they still come if DESIGN itself is refused.
+fn parse_or_skip(line: [u8], edit connection: Connection) -> Command {
+  protocol.parse_command(line) catch refusal {
+    if protocol.begins_design(line) {
+      while read_design_line(edit connection) is not none {}
+    }
+
+    fail refusal
   }
 }
 
@@ -116,10 +127,8 @@ fn read_design(edit connection: Connection) -> Design {
       protocol.parse_instruction never failed and Draft.add never failed
     }
 
-    if not tasks.yield_now() { fail listener.EndReason.aborted }
-    line = connection.read_line(max_line_size)
+    line = read_design_line(edit connection) else break
     line_number += 1
-    if line.trim() == "END" { break }
     if line.trim().is_empty() or refusal is not none { continue }
 
     draft.add(protocol.parse_instruction(line)) catch problem {
@@ -129,6 +138,13 @@ fn read_design(edit connection: Connection) -> Design {
 
   if refusal is some(first) { fail first }
   draft.finish()
+}
+
+// Returns none at END.
+fn read_design_line(edit connection: Connection) -> List<u8>? {
+  if not tasks.yield_now() { fail listener.EndReason.aborted }
+  line = connection.read_line(max_line_size)
+  if line.trim() == "END" { none } else { line }
 }
 
 pub fn send_goodbye(socket: net.Conn, reason: listener.EndReason) {
