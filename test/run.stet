@@ -1,4 +1,5 @@
-// Runs the largest job that the limits allow through the built server, beside a small one.
+// Runs the largest job that the limits allow through the built server, beside a small one, and
+// checks that long jobs don't hold up another caller.
 //
 // The program's path is in PROGRAM, and a free port is in PORT.
 import exec
@@ -100,6 +101,53 @@ fn sew_napkins(port: net.Port) {
   }
 }
 
+fn sew_at_once(edit machine: Connection, jobs: Size) {
+  machine.send("START\nSEW\n".repeat(jobs))
+  for _ in 0..jobs {
+    if next_line(edit machine) != "OK READY next=1" or next_line(edit machine) != "OK DONE" {
+      panic("a long job didn't finish")
+    }
+  }
+}
+
+// Returns the number of answers.
+fn ask_until_canceled(edit machine: Connection) -> Int {
+  var answers = 0
+  loop {
+    check(edit machine, "HOOP ROUND 1000", "OK") catch reason {
+      if tasks.is_canceled() { return answers }
+      fail reason
+    }
+
+    answers += 1
+  }
+}
+
+// This counts replies and not time, so that it doesn't depend on the machine's speed.
+fn answer_beside_long_jobs(port: net.Port) {
+  jobs = 10
+  busy_socket = net.connect("127.0.0.1", port)
+  var busy = listener.wrap_outgoing(busy_socket.id(), 60s)
+  check(edit busy, "HOOP ROUND 20000", "OK")
+  check(edit busy, "NEEDLES {List.filled_by(64, color).join(" ")}", "OK")
+  check(edit busy, "SET MAX-STITCH 2", "OK")
+  zigzag = "STITCH -9000 0\nSTITCH 9000 0\n".repeat(28)
+  check(edit busy, "DESIGN\nCOLOR {color(63)}\n{zigzag}END", "OK")
+
+  other_socket = net.connect("127.0.0.1", port)
+  var other = listener.wrap_outgoing(other_socket.id(), 60s)
+  answers = tasks.cancel_when_with(
+    edit busy,
+    () => ask_until_canceled(edit other),
+    (edit machine) => sew_at_once(edit machine, jobs) catch reason { panic("{reason}") },
+  )
+
+  // A server that only took turns between commands would give about two for each job.
+  if answers < 5 * jobs {
+    panic("another caller got {answers} answers during {jobs} long jobs")
+  }
+}
+
 fn main() {
   program = Env.get("PROGRAM") else panic("PROGRAM isn't set")
   port = settings.port("PORT") else panic("PORT isn't set")
@@ -109,6 +157,7 @@ fn main() {
   if Exec.stream(server, :output)?.next() is none { panic("the server didn't start") }
 
   _ = tasks.all(() => sew_largest_job(port), () => sew_napkins(port))
+  answer_beside_long_jobs(port)
 
   // On Windows, :term is a kill.
   stopped = exec.stop(server, :term, 10s)
