@@ -10,6 +10,7 @@ import ./replies
 
 const max_line_size = 8_192
 const listing_bytes_per_stitch = 64  // This leaves room for the text to grow.
+const strokes_per_turn = 2_000       // These take under a millisecond.
 
 // A machine is lost with its connection, so a caller may think for a while between commands.
 pub const options: listener.Options = listener.Options {
@@ -60,6 +61,9 @@ fn parse_or_skip(line: [u8], edit connection: Connection) -> Command {
 fn run(edit machine: Machine, take command: Command, edit connection: Connection) -> Text {
   // A command that's refused changes nothing.
   claim if fails { identical(machine, old machine) }
+
+  // However long a job is, no command sews more at once than other callers can wait for.
+  claim before Machine.sew(_, count) { count <= strokes_per_turn }
 
   // The setup is just what the caller has sent.
   claim if succeeds {
