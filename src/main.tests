@@ -272,6 +272,17 @@ test "a break is noticed late, and the machine backs up to before it" with scena
   })
 }
 
+test "a long SEW stops at its count, a break or the end, wherever its turns end" with scenarios {
+  with_server(() => {
+    set_up("gold", "COLOR gold{"; STITCH 0 0".repeat(8_000)}")
+    for count in [1_999, 2_000, 2_001, 4_000, 4_001] {
+      expect ask("START\nSEW {count}\nCANCEL") == "OK READY next=1\nOK READY next={count + 1}\nOK"
+      expect ask("START\nBREAK {count} 0\nSEW\nRETHREAD\nSEW")
+        == "OK READY next=1\nOK\nOK BREAK needle=1 noticed={count} next={count - 6}\nOK\nOK DONE"
+    }
+  })
+}
+
 test "when breaks overlap, the stop names the one that's noticed first" with scenarios {
   // The gold breaks at stitch 11 and the navy at 12, with these delays.
   cases = [

@@ -94,7 +94,7 @@ fn run(edit machine: Machine, take command: Command, edit connection: Connection
       return status(machine)
     }
     :sew(count) => {
-      machine.sew(count)
+      sew_in_turns(edit machine, count)
       return status(machine)
     }
     :status => return status(machine)
@@ -113,6 +113,19 @@ spec fn keeps_layout(before: Machine, after: Machine) -> Bool {
     and after.design == before.design
     and after.placement == before.placement
     and after.limits == before.limits
+}
+
+fn sew_in_turns(edit machine: Machine, count: Size) {
+  var left = count
+  loop {
+    strokes = min(left, strokes_per_turn)
+    machine.sew(strokes)
+    left -= strokes
+    if left == 0 or machine.last_job().state(machine.needles()) is not :ready(_) { return }
+
+    // Even in a shutdown the rest is sewn, so that the reply is never for just part of the count.
+    _ = tasks.yield_now()
+  }
 }
 
 fn status(machine: Machine) -> Text { replies.status(machine.last_job(), machine.needles()) }
