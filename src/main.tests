@@ -138,6 +138,30 @@ test "jumps are trimmed past 3 mm, or past the length that's set" with scenarios
   })
 }
 
+test "every line between two stitches reaches the plan, and a blank one does nothing"
+    with scenarios {
+  choices = ["", " ", "JUMP", "TRIM", "COLOR gold", "COLOR navy"]
+  with_server(() => {
+    for first in choices {
+      for second in choices {
+        set_up("gold navy", "COLOR gold;STITCH 0 0;{first};{second};STITCH 9 0")
+        lines = [first, second]
+        between = if lines.last_where(line => line.starts_with("COLOR")) == "COLOR navy" {
+          "TRIM\nNEEDLE 2 navy\n"
+        } else if lines.has("TRIM") {
+          "TRIM\n"
+        } else if lines.has("JUMP") {
+          "JUMP\n"
+        } else {
+          ""
+        }
+
+        expect ask("PLAN").ends_with("\nSTITCH 1 0 0\n{between}STITCH 2 9 0\nTRIM\nEND")
+      }
+    }
+  })
+}
+
 const three_colors =
   "COLOR gold; STITCH 1 0; COLOR navy; STITCH 2 0; COLOR rose; STITCH 3 0; COLOR gold; STITCH 4 0"
 
