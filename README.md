@@ -91,7 +91,7 @@ A command is a line of words. The reply is `OK …`, or `ERR word explanation`, 
 |-|-|
 | `HOOP RECT width height [corner]`, `HOOP OVAL width height`, `HOOP ROUND diameter` | The hoop's opening. `corner` is a radius. The needle has to stay more than 1 mm from the hoop. |
 | `NEEDLES color …` | A word for each needle: its thread, or `-` for none. |
-| `DESIGN`, its lines, `END` | The lines are `COLOR name`, `STITCH x y`, `JUMP` (move to the next stitch without sewing) and `TRIM` (cut the thread first). The one reply comes after `END`. |
+| `DESIGN`, its lines, `END` | The lines are `COLOR name`, `STITCH x y`, `JUMP` (move to the next stitch without sewing) and `TRIM` (cut the thread first). The one reply comes after `END`, even if the `DESIGN` line itself is refused. |
 | `PLACE x y degrees` | Turns the design counterclockwise about its own origin, and puts that origin at x y. It replaces the last `PLACE`. |
 | `SET MAX-STITCH length` | Longer stitches are split evenly. It starts at 70. |
 | `SET MAX-JUMP length` | Longer jumps are trimmed, as is every color change. It starts at 30. |
@@ -110,12 +110,14 @@ A command is a line of words. The reply is `OK …`, or `ERR word explanation`, 
 
 The word after `ERR` is `usage`, `range`, `color`, `empty`, `limit`, `missing`, `hoop`, `busy` or `threaded`. The server closes the connection after `unknown` (no such command), `line` (over 8,192 bytes) and `full` (no room for another caller), and after 15 idle minutes.
 
+You may send commands ahead of their replies, but read as you send. Once a few megabytes of replies are unread, the server waits, and it disconnects a caller who then reads nothing for a minute.
+
 A job may have 500,000 stitches after splitting, 1,000 blocks of color, 64 needles and 10,000 breaks. A hoop may be 2 m across, and a coordinate up to 10 m. The server allows 160 MB for each connection, and takes as many as fit in half of its memory.
 
 ## What's proved
 These hold for every input. They don't rule out a panic: indexes and arithmetic are checked as the server runs, and a failed check ends that connection.
 
-- **Commands.** A line that's taken means what its words say, including a hoop's shape, sides and corner. `PLACE`'s angle is only tested. A design with a bad line is never taken.
+- **Commands.** A line that's taken means what its words say, including a hoop's shape, sides and corner. `PLACE`'s angle is only tested. A line is only read as `unknown` if its first word isn't a command. A design with a bad line is never taken.
 - **Setup.** A setting changes only what it names, and no other command changes the setup, apart from `LOAD`'s one spool. A job under way has the plan of the hoop, design, placement and limits that are set.
 - **Refusals.** A command that's refused leaves the machine as it was. `ERR unknown` and `ERR line` also close the connection, and the machine goes with it.
 - **The hoop.** Every stitch of a plan, including those that splitting adds, has cloth for 1 mm on each side, and a job sews only its plan's stitches. If a design is refused for the hoop, the place that's named is too close to it, and is that stitch or on the line that's sewn to it.
@@ -127,13 +129,13 @@ These hold for every input. They don't rule out a panic: indexes and arithmetic 
 
 ## What's only tested
 - That the angle is read as it's written, and that its sine and cosine are right, for every angle that can be given.
-- That valid commands are taken and run the right operation, that a design's lines are collected through `END`, and the limits and timeouts.
+- That valid commands are taken and run the right operation, that a mistake in one's arguments gets one refusal, that a design's lines are collected through `END`, and the limits and the timeouts for silent callers.
 - That a design which fits isn't refused for its size, and that a stitch isn't split into many more pieces than it needs.
 - That the planned swaps are the fewest, against a search of every choice in small jobs and in some of 1,000 blocks, and that a job with no breaks asks for just those.
 - That jobs finish, which strokes a break costs, which of several breaks a stop names, and when `LOAD` is refused. A plain model predicts these, and the whole report, with generated breaks and operator mistakes.
 - That the machine sews with the spools that are on it.
 - The text of every reply, since the proofs stop at the plan, the log and the counts that it's written from.
-- That callers don't affect each other, and the largest job on the built server (test/run.stet).
+- That callers' machines are separate. On the built server (test/run.stet), the largest job, and that other callers are served during a long `SEW`.
 
 ## The code
 talk.stet reads commands with protocol.stet, runs them on a machine.stet, and answers with replies.stet. plan.stet turns a design.stet into stitches, with placement.stet, split.stet and hoop.stet. job.stet sews them, with the spools in rack.stet and the breaks in faults.stet.
