@@ -12,8 +12,10 @@ fn ask(lines: Str, connection: Str = "shop") -> Text {
 }
 
 // Takes the lines of the design with semicolons between them.
+fn design_request(design: Str) -> Text { "DESIGN\n{design.replace(";", "\n")}\nEND" }
+
 fn set_up(needles: Str, design: Str, connection: Str = "shop") {
-  lines = "HOOP ROUND 1000\nNEEDLES {needles}\nDESIGN\n{design.replace(";", "\n")}\nEND"
+  lines = "HOOP ROUND 1000\nNEEDLES {needles}\n{design_request(design)}"
   expect ask(lines, connection) == "OK\nOK\nOK"
 }
 
@@ -358,6 +360,81 @@ test "a job that's canceled before its break is noticed reports the gap" with sc
     _ = ask("START\nBREAK 3\nSEW 4\nCANCEL")
     expect ask("REPORT").starts_with("OK stitches=22 sewn=2 resewn=0 missed=2 breaks=1\n")
     expect ask("START\nSEW") == "OK READY next=1\nOK DONE"
+  })
+}
+
+// The design that most of the tests of refused settings begin with, and another customer's.
+const across = "COLOR gold; STITCH 0 0; STITCH 60 0"
+const upward = "COLOR gold; STITCH 0 0; STITCH 0 40"
+
+test "a START behind a refused HOOP doesn't sew in the earlier hoop" with scenarios {
+  with_server(() => {
+    set_up("gold", across)
+    expect ask("PLACE 300 0 0") == "OK"
+    expect ask("HOOP ROUND 500.0\nSTART\nSTART\nSEW") == """
+      ERR range a hoop's size must be a whole number from 1 to 20000
+      ERR resend HOOP
+      ERR resend HOOP
+      ERR missing START has to come first
+      """
+    expect ask("HOOP ROUND 500\nSTART").starts_with("OK\nERR hoop ")
+    expect ask("PLACE 0 0 0\nSTART") == "OK\nOK READY next=1"
+  })
+}
+
+test "a START behind a design with a bad line doesn't sew the earlier design" with scenarios {
+  with_server(() => {
+    set_up("gold", across)
+    expect ask(design_request("{upward}.5")).starts_with("ERR range ")
+    expect ask("PLAN\nSTART") == "ERR resend DESIGN\nERR resend DESIGN"
+    expect ask("{design_request(upward)}\nSTART\nSEW") == "OK\nOK READY next=1\nOK DONE"
+    expect ask("REPORT").contains("\nSTITCH 2 0 40\n")
+  })
+}
+
+test "a design that's refused as busy has to be sent again after the job" with scenarios {
+  with_server(() => {
+    set_up("gold", across)
+    expect ask("START\nSEW 1") == "OK READY next=1\nOK READY next=2"
+    expect ask(design_request(upward)).starts_with("ERR busy ")
+    expect ask("START").starts_with("ERR busy ")
+    expect ask("PLAN\nSEW") == "ERR resend DESIGN\nOK DONE"
+    expect ask("START\nSTATUS") == "ERR resend DESIGN\nOK DONE"
+    expect ask("REPORT").contains("\nSTITCH 2 60 0\n")
+  })
+}
+
+test "the settings to send again are named in order, and before any that's missing" with scenarios {
+  with_server(() => {
+    expect ask("PLACE 0 0 400").starts_with("ERR range ")
+    expect ask("DESIGN rose\nCOLOR gold\nSTITCH 0 0\nSTITCH 60 0\nEND") == "ERR usage DESIGN"
+    expect ask("NEEDLES").starts_with("ERR usage ")
+    expect ask("START") == "ERR resend NEEDLES DESIGN PLACE"
+    expect ask("{design_request(across)}\nPLACE 0 0 0\nSTART") == "OK\nOK\nERR resend NEEDLES"
+    expect ask("NEEDLES gold\nSTART") == "OK\nERR missing HOOP has to come first"
+  })
+}
+
+test "a refused SET counts for the limit that it names, or else for both" with scenarios {
+  with_server(() => {
+    set_up("gold", across)
+    expect ask("SET MAXSTITCH 40").starts_with("ERR usage ")
+    expect ask("START") == "ERR resend MAX-STITCH MAX-JUMP"
+    expect ask("SET MAX-JUMP 30\nSTART") == "OK\nERR resend MAX-STITCH"
+    expect ask("SET MAX-STITCH 1").starts_with("ERR range ")
+    expect ask("START") == "ERR resend MAX-STITCH"
+    expect ask("SET MAX-STITCH 40\nPLAN").starts_with("OK\nOK stitches=3 trims=1 swaps=0\n")
+  })
+}
+
+test "only a setting has to be sent again, and LOAD doesn't stand in for NEEDLES" with scenarios {
+  with_server(() => {
+    set_up("gold", across)
+    for command in ["LOAD 2 navy", "SEW 0"] { expect ask(command).starts_with("ERR range ") }
+    expect ask("START now\nSTART") == "ERR usage START\nOK READY next=1"
+    expect ask("NEEDLES navy").starts_with("ERR busy ")
+    expect ask("CANCEL\nLOAD 1 navy\nSTART") == "OK\nOK\nERR resend NEEDLES"
+    expect ask("NEEDLES gold\nSTART") == "OK\nOK READY next=1"
   })
 }
 
