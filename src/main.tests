@@ -538,6 +538,109 @@ test "a mistake in any request's arguments gets one refusal, and the machine sta
   })
 }
 
+const with_jump = "COLOR navy; STITCH 0 0; STITCH 90 0; JUMP; STITCH 90 20"
+
+// The six settings, in order, with two requests that are valid for each.
+table Sample | word: Str    | first: Str                | second: Str {
+  hoop       | "HOOP"       | "HOOP ROUND 1000"         | "HOOP RECT 400 400"
+  needles    | "NEEDLES"    | "NEEDLES gold navy"       | "NEEDLES navy"
+  design     | "DESIGN"     | design_request(with_jump) | design_request(upward)
+  placement  | "PLACE"      | "PLACE 0 0 0"             | "PLACE 300 0 90"
+  max_stitch | "MAX-STITCH" | "SET MAX-STITCH 70"       | "SET MAX-STITCH 20"
+  max_jump   | "MAX-JUMP"   | "SET MAX-JUMP 30"         | "SET MAX-JUMP 5"
+}
+
+// The clumsy caller sends every request, and the careful one leaves out the settings that are
+// refused. `refused` has the settings whose latest attempt was one of those.
+data Callers { refused: Set<Sample> = Set() }
+
+fn Callers.send_bad_setting(edit self, request: [u8], counts_for: [Sample]) {
+  reply = write_bytes("clumsy", request, 1s).bytes().utf8_lossy()
+  expect reply.starts_with("ERR ") and reply.lines().size == 1
+  @refused.extend(counts_for)
+}
+
+fn Callers.send_setting(edit self, sample: Sample, request: Str) {
+  if is_sewing() {
+    expect ask(request, "clumsy") == "ERR busy a job is under way, so finish it or CANCEL it"
+    @refused.add(sample)
+  } else {
+    for caller in ["careful", "clumsy"] { expect ask(request, caller) == "OK" }
+    @refused.swap_remove(sample)
+  }
+}
+
+fn Callers.send_command(self, command: Str) {
+  names = Sample.all.filter(sample => @refused.has(sample)).map(sample => sample.word)
+  if not names.is_empty() and (command == "PLAN" or (command == "START" and not is_sewing())) {
+    expect ask(command, "clumsy") == "ERR resend {names.join(" ")}"
+  } else {
+    expect ask(command, "clumsy") == ask(command, "careful")
+  }
+}
+
+fn Callers.resend(edit self) {
+  for sample in @refused.keys() { @send_setting(sample, sample.first) }
+}
+
+fn is_sewing() -> Bool {
+  ask("STATUS", "careful").words().list() is ["OK", "READY" | "SWAP" | "BREAK", ..]
+}
+
+const vague_sets = ["SET", "SET MAXSTITCH 40", "SET max-jump 9", "SET 9 MAX-JUMP", "SET HOOP 500"]
+
+const other_commands = [
+  "SEW", "SEW 1", "SEW 0", "LOAD 1 gold", "LOAD 1 navy", "LOAD 3 red", "BREAK 2 0", "BREAK 0",
+  "RETHREAD", "CANCEL", "START now", "PLAN now",
+]
+
+// A u8 chooses from a list.
+type Move =
+  | set(Sample, is_first: Bool)
+  | spoil(Sample, u8)
+  | vague_set(u8)
+  | resend
+  | start
+  | other(u8)
+
+type Moves = List<Move> where it.size <= 30
+
+fn Callers.make(edit self, move: Move) {
+  match move {
+    :set(sample, is_first) =>
+      @send_setting(sample, if is_first { sample.first } else { sample.second })
+    :spoil(sample, choice) => {
+      forms = spoiled_forms(sample.second)
+      @send_bad_setting(forms[choice % forms.size], [sample])
+    }
+    :vague_set(choice) =>
+      @send_bad_setting("{vague_sets[choice % vague_sets.size]}\n", [:max_stitch, :max_jump])
+    :resend => @resend()
+    :start => @send_command("START")
+    :other(choice) => @send_command(other_commands[choice % other_commands.size])
+  }
+
+  for command in ["STATUS", "REPORT", "PLAN"] { @send_command(command) }
+}
+
+test "no job starts until each refused setting is taken, and a refusal changes nothing else" (
+  is_set_up: Bool,
+  moves: Moves,
+) with scenarios {
+  with_server(() => {
+    var callers = Callers {}
+    if is_set_up {
+      for sample in Sample.all { callers.send_setting(sample, sample.first) }
+    }
+
+    for move in moves { callers.make(move) }
+
+    callers.send_command("CANCEL")
+    callers.make(:resend)
+    for command in ["START", "SEW", "REPORT"] { callers.send_command(command) }
+  })
+}
+
 test "a job's commands need a job, and a job needs needles" with scenarios {
   with_server(() => {
     expect ask("HOOP ROUND 1000\nDESIGN\nCOLOR red\nSTITCH 0 0\nEND") == "OK\nOK"
