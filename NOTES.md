@@ -1,7 +1,7 @@
 # Notes
 
 ## Open questions
-- **Should a refused setting block `START`?** It doesn't, and the earlier setup stays. So a caller who sends `HOOP ROUND 500.0` and `START` without waiting for the replies sews in the earlier hoop, and likewise with a design or a placement. The alternative is to refuse `START` until that setting has been sent again.
+None.
 
 ## Rules that must always hold
 1. A design that would put the needle into the hoop is refused before the first stitch.
@@ -11,6 +11,8 @@
 5. No stitch is longer than the limit, and no thread is left across a long jump or between two colors.
 6. The report says what was really sewn, and never counts a missed stitch as sewn.
 7. In a job with no breaks or unplanned `LOAD`s, nobody is asked to swap more spools than the design needs.
+8. No job starts while the caller's latest attempt at any setting is a refused one.
+9. A refused setting changes nothing except that it has to be sent again.
 
 ## Other rules
 - Each connection's machine is gone when the connection closes. Each has room for the largest job, however small its designs, so a server with 1 GB takes three callers.
@@ -27,4 +29,5 @@
 - Until a break is noticed, other needles still sew, and so does a new spool on the broken one. Those stitches are sewn again after backing up.
 - A break can only be asked for at a stitch that's still ahead, and belongs to one job. If the thread is already broken there, it waits for the next pass. If two breaks overlap, the stop names the one that's noticed first, or in a tie the one that broke first.
 - `REPORT` shows missed stitches even before the machine has noticed them. `CANCEL` trims the thread, and leaves whole threads for the next job, even after a break.
+- Every line between `DESIGN` and `END` is the design's. So a `HOOP` that's sent there is a bad line of the design, and only `DESIGN` has to be sent again.
 - Blank lines are ignored. A caller who is silent for a minute partway through a line or a design is disconnected.

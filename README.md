@@ -85,7 +85,7 @@ END
 ```
 
 ## The protocol
-A command is a line of words. The reply is `OK …`, or `ERR word explanation`, and then nothing has changed. Lengths are whole tenths of a millimeter, from the hoop's center, with x to the right and y up. Stitches and needles count from 1.
+A command is a line of words. The reply is `OK …`, or `ERR word explanation`, and then nothing has changed, except that a refused setting has to be sent again. Lengths are whole tenths of a millimeter, from the hoop's center, with x to the right and y up. Stitches and needles count from 1.
 
 | Setting up | |
 |-|-|
@@ -108,7 +108,9 @@ A command is a line of words. The reply is `OK …`, or `ERR word explanation`, 
 | `CANCEL` | Abandons the job. |
 | `REPORT` | Lists every stroke of the latest job so far, through a line `END`. `sewn` counts the different stitches in the cloth, `resewn` the repeats, and `missed` the strokes with no thread. |
 
-The word after `ERR` is `usage`, `range`, `color`, `empty`, `limit`, `missing`, `hoop`, `busy` or `threaded`. The server closes the connection after `unknown` (no such command), `line` (over 8,192 bytes) and `full` (no room for another caller), and after 15 idle minutes.
+The six settings are `HOOP`, `NEEDLES`, `DESIGN`, `PLACE`, `MAX-STITCH` and `MAX-JUMP`. One that's refused for any reason, even `busy`, has to be sent again, and only that same setting being taken, with any value, clears that. A refused `SET` counts for the limit that its second word names, or for both if it names neither. Until then, `START` and `PLAN` answer `ERR resend` and the names of all such settings in that order, as in `ERR resend NEEDLES PLACE`. That comes before `missing` and `hoop`, but after `usage` and `START`'s `busy`. A job under way carries on.
+
+The word after `ERR` is `usage`, `range`, `color`, `empty`, `limit`, `resend`, `missing`, `hoop`, `busy` or `threaded`. The server closes the connection after `unknown` (no such command), `line` (over 8,192 bytes) and `full` (no room for another caller), and after 15 idle minutes.
 
 You may send commands ahead of their replies, but read as you send. Once a few megabytes of replies are unread, the server waits, and it disconnects a caller who then reads nothing for a minute.
 
@@ -119,7 +121,7 @@ These hold for every input. They don't rule out a panic: indexes and arithmetic 
 
 - **Commands.** A line that's taken means what its words say, including a hoop's shape, sides and corner. `PLACE`'s angle is only tested. A line is only read as `unknown` if its first word isn't a command. A design with a bad line is never taken.
 - **Setup.** A setting changes only what it names, and no other command changes the setup, apart from `LOAD`'s one spool. A job under way has the plan of the hoop, design, placement and limits that are set.
-- **Refusals.** A command that's refused leaves the machine as it was. `ERR unknown` and `ERR line` also close the connection, and the machine goes with it.
+- **Refusals.** A command that's refused leaves the setup and the job as they were. `ERR unknown` and `ERR line` also close the connection, and the machine goes with it.
 - **The hoop.** Every stitch of a plan, including those that splitting adds, has cloth for 1 mm on each side, and a job sews only its plan's stitches. If a design is refused for the hoop, the place that's named is too close to it, and is that stitch or on the line that's sewn to it.
 - **Position.** A plan has the design's stitches in order, each in its block's color, and within 0.05 mm along each axis of where the placement's sine and cosine put it. There's nothing between two of them but the pieces of a stitch that's too long. Each piece ends within 0.05 mm along each axis of its even share of the placed line, and the last one exactly on the stitch.
 - **Thread.** No planned stitch is over `MAX-STITCH`. A design's own `JUMP` or `TRIM` is never sewn across. A plan trims at each `TRIM`, color change and jump over `MAX-JUMP`, and nowhere else between two stitches. A job's log has those same jumps and trims, and a trim wherever it backed up.

@@ -17,12 +17,32 @@ pub type Setting =
   | max_stitch(StitchLimit)
   | max_jump(JumpLimit)
 
+// Refusals list the settings in this order.
+pub table SettingName | word: Str {
+  hoop                | "HOOP"
+  needles             | "NEEDLES"
+  design              | "DESIGN"
+  placement           | "PLACE"
+  max_stitch          | "MAX-STITCH"
+  max_jump            | "MAX-JUMP"
+}
+
+table name_of(setting: Setting) -> SettingName {
+  :hoop(_)       => :hoop
+  :needles(_)    => :needles
+  :design(_)     => :design
+  :placement(_)  => :placement
+  :max_stitch(_) => :max_stitch
+  :max_jump(_)   => :max_jump
+}
+
 pub type Machine {
   pub readonly hoop: Hoop? = none,
   pub readonly rack: Rack? = none,
   pub readonly design: Design? = none,
   pub readonly placement: Placement = placement.centered,
   pub readonly limits: Limits = Limits {},
+  pub readonly to_resend: Set<SettingName> = Set(),  // those whose latest attempt was refused
   job: Job? = none,  // the job that's under way, or else the last one
 }
   // A job only ever sews in the hoop that it was checked against.
@@ -41,18 +61,19 @@ pub type Machine {
 
 pub fn Machine.new() -> Machine { Machine {} }
 
-// Whether the setting has been taken, and nothing else has changed.
+// Whether the setting has been taken, and nothing else has changed but `to_resend`.
 pub spec fn takes_setting(before: Machine, after: Machine, setting: Setting) -> Bool {
   limits = before.limits
+  rest = Machine { ..before, to_resend: after.to_resend }
   match setting {
-    :hoop(hoop) => identical(after, Machine { ..before, hoop })
-    :needles(rack) => identical(after, Machine { ..before, rack })
-    :design(design) => identical(after, Machine { ..before, design })
-    :placement(placement) => identical(after, Machine { ..before, placement })
+    :hoop(hoop) => identical(after, Machine { ..rest, hoop })
+    :needles(rack) => identical(after, Machine { ..rest, rack })
+    :design(design) => identical(after, Machine { ..rest, design })
+    :placement(placement) => identical(after, Machine { ..rest, placement })
     :max_stitch(max_stitch) =>
-      identical(after, Machine { ..before, limits: Limits { ..limits, max_stitch } })
+      identical(after, Machine { ..rest, limits: Limits { ..limits, max_stitch } })
     :max_jump(max_jump) =>
-      identical(after, Machine { ..before, limits: Limits { ..limits, max_jump } })
+      identical(after, Machine { ..rest, limits: Limits { ..limits, max_jump } })
   }
 }
 
@@ -61,6 +82,7 @@ pub fn Machine.set(edit self, take setting: Setting) {
   claim if succeeds { takes_setting(old self, self, old setting) }
 
   @check_not_busy()
+  @to_resend.swap_remove(name_of(setting))
   match take setting {
     :hoop(hoop) => @hoop = hoop
     :needles(rack) => @rack = rack
@@ -71,8 +93,17 @@ pub fn Machine.set(edit self, take setting: Setting) {
   }
 }
 
+pub fn Machine.note_refused(edit self, names: [SettingName]) { @to_resend.extend(names) }
+
 fn Machine.check_not_busy(self) {
   if @job is some(job) and job.is_under_way() { fail Refusal.busy }
+}
+
+// A caller may send START without waiting to hear that a setting was refused.
+fn Machine.check_nothing_to_resend(self) {
+  if @to_resend.is_empty() { return }
+  names = SettingName.all.filter(name => @to_resend.has(name))
+  fail Refusal.resend(names.map(name => name.word).join(" "))
 }
 
 pub fn Machine.needles(self) -> read Rack { @rack else fail Refusal.missing("NEEDLES") }
@@ -80,6 +111,7 @@ pub fn Machine.needles(self) -> read Rack { @rack else fail Refusal.missing("NEE
 pub fn Machine.last_job(self) -> read Job { @job else fail Refusal.missing("START") }
 
 pub fn Machine.plan(self) -> Plan {
+  @check_nothing_to_resend()
   hoop = @hoop else fail Refusal.missing("HOOP")
   design = @design else fail Refusal.missing("DESIGN")
   Plan(design, @placement, hoop, @limits)

@@ -439,14 +439,17 @@ test "only a setting has to be sent again, and LOAD doesn't stand in for NEEDLES
 }
 
 // Each of these is refused in every state.
+const bad_settings: List<(Sample, Text)> = [
+  (:hoop, "HOOP RECT 100 100 51"),
+  (:needles, "NEEDLES red {"x".repeat(65)}"),
+  (:needles, "NEEDLES{" red".repeat(65)}"),
+  (:design, "DESIGN\nCOLOR red\nSTITCH 1 1\nSTITCH 1\nEND"),
+  (:design, "DESIGN\nEND"),
+  (:placement, "PLACE 5 5 361"),
+  (:max_stitch, "SET MAX-STITCH 1"),
+]
+
 const bad_commands: List<Text> = [
-  "HOOP RECT 100 100 51",
-  "NEEDLES red {"x".repeat(65)}",
-  "NEEDLES{" red".repeat(65)}",
-  "DESIGN\nCOLOR red\nSTITCH 1 1\nSTITCH 1\nEND",
-  "DESIGN\nEND",
-  "PLACE 5 5 361",
-  "SET MAX-STITCH 1",
   "SEW 0",
   "LOAD 0 red",
   "LOAD 3 red",
@@ -457,34 +460,52 @@ const bad_commands: List<Text> = [
 
 test "a caller whose commands are refused sews the same napkin as one who didn't send them"
     with scenarios {
-  busy: List<Text> = [
-    "HOOP ROUND 900",
-    "NEEDLES - -",
-    "DESIGN\nCOLOR red\nSTITCH 0 0\nEND",
-    "PLACE 9 9 9",
-    "SET MAX-STITCH 9",
-    "SET MAX-JUMP 9",
-    "START",
+  // A refused setting keeps PLAN from being compared until the job ends, so one run sends none.
+  sends_settings = each(false, true)
+  busy: List<(Sample, Text)> = [
+    (:hoop, "HOOP ROUND 900"),
+    (:needles, "NEEDLES - -"),
+    (:design, "DESIGN\nCOLOR red\nSTITCH 0 0\nEND"),
+    (:placement, "PLACE 9 9 9"),
+    (:max_stitch, "SET MAX-STITCH 9"),
+    (:max_jump, "SET MAX-JUMP 9"),
   ]
 
   // Each step has a command that's taken, and those that its state then refuses.
   steps: List<(Text, List<Text>)> = [
     ("PLACE 0 490 0", ["START", "PLAN", "SEW", "BREAK 1", "RETHREAD", "CANCEL", "REPORT"]),
-    ("PLACE 0 0 0\nSTART", busy + ["RETHREAD"]),
-    ("BREAK 8\nSEW 9", busy + ["RETHREAD", "LOAD 1 gold", "LOAD 2 red", "BREAK 9"]),
-    ("SEW", busy + ["BREAK 4"]),
+    ("PLACE 0 0 0\nSTART", ["START", "RETHREAD"]),
+    ("BREAK 8\nSEW 9", ["START", "RETHREAD", "LOAD 1 gold", "LOAD 2 red", "BREAK 9"]),
+    ("SEW", ["START", "BREAK 4"]),
     ("RETHREAD\nSEW", ["RETHREAD", "BREAK 22"]),
     ("START\nBREAK 1 0\nSEW\nCANCEL", ["RETHREAD", "BREAK 22"]),
     ("PLACE 0 490 0", ["START"]),
   ]
   with_server(() => {
     for caller in ["careful", "clumsy"] { set_up("gold navy", two_lines, caller) }
+    var callers = Callers {}
     for (taken, refused) in steps {
       reply = ask(taken, "careful")
       expect not reply.contains("ERR") and ask(taken, "clumsy") == reply
       for command in bad_commands + refused {
         expect ask(command, "clumsy").starts_with("ERR ")
-        expect ask("STATUS\nREPORT\nPLAN", "clumsy") == ask("STATUS\nREPORT\nPLAN", "careful")
+        callers.compare()
+      }
+
+      if not sends_settings { continue }
+      for (sample, request) in bad_settings {
+        callers.send_bad_setting("{request}\n", [sample])
+        callers.compare()
+      }
+
+      if is_sewing() {
+        for (sample, request) in busy {
+          callers.send_setting(sample, request)
+          callers.compare()
+        }
+      } else {
+        callers.resend()
+        callers.compare()
       }
     }
   })
@@ -507,14 +528,21 @@ fn spoiled_forms(request: Str) -> List<List<u8>> {
   forms
 }
 
+fn expect_one_refusal(request: [u8], connection: Str = "shop") {
+  replies = write_bytes(connection, request, 1s).bytes().utf8_lossy()
+  expect replies.starts_with("ERR ") and replies.lines().size == 1
+}
+
 test "a mistake in any request's arguments gets one refusal, and the machine stays" with scenarios {
+  settings: List<(Sample, Text)> = [
+    (:hoop, "HOOP ROUND 900"),
+    (:needles, "NEEDLES red"),
+    (:design, "DESIGN\nCOLOR red\nJUMP\nTRIM\nSTITCH 1 1\nEND"),
+    (:placement, "PLACE 9 9 9"),
+    (:max_stitch, "SET MAX-STITCH 9"),
+    (:max_jump, "SET MAX-JUMP 9"),
+  ]
   requests = [
-    "HOOP ROUND 900",
-    "NEEDLES red",
-    "DESIGN\nCOLOR red\nJUMP\nTRIM\nSTITCH 1 1\nEND",
-    "PLACE 9 9 9",
-    "SET MAX-STITCH 9",
-    "SET MAX-JUMP 9",
     "PLAN",
     "START",
     "SEW 1",
@@ -528,10 +556,17 @@ test "a mistake in any request's arguments gets one refusal, and the machine sta
   with_server(() => {
     set_up("gold navy", two_lines)
     before = ask("STATUS\nPLAN")
+    for (sample, request) in settings {
+      for form in spoiled_forms(request) {
+        expect_one_refusal(form)
+        expect ask("PLAN\n{sample.first}") == "ERR resend {sample.word}\nOK"
+        expect ask("STATUS\nPLAN") == before
+      }
+    }
+
     for request in requests {
       for form in spoiled_forms(request) {
-        replies = write_bytes("shop", form, 1s).bytes().utf8_lossy()
-        expect replies.starts_with("ERR ") and replies.lines().size == 1
+        expect_one_refusal(form)
         expect ask("STATUS\nPLAN") == before
       }
     }
@@ -544,7 +579,7 @@ const with_jump = "COLOR navy; STITCH 0 0; STITCH 90 0; JUMP; STITCH 90 20"
 table Sample | word: Str    | first: Str                | second: Str {
   hoop       | "HOOP"       | "HOOP ROUND 1000"         | "HOOP RECT 400 400"
   needles    | "NEEDLES"    | "NEEDLES gold navy"       | "NEEDLES navy"
-  design     | "DESIGN"     | design_request(with_jump) | design_request(upward)
+  design     | "DESIGN"     | design_request(two_lines) | design_request(with_jump)
   placement  | "PLACE"      | "PLACE 0 0 0"             | "PLACE 300 0 90"
   max_stitch | "MAX-STITCH" | "SET MAX-STITCH 70"       | "SET MAX-STITCH 20"
   max_jump   | "MAX-JUMP"   | "SET MAX-JUMP 30"         | "SET MAX-JUMP 5"
@@ -555,8 +590,7 @@ table Sample | word: Str    | first: Str                | second: Str {
 data Callers { refused: Set<Sample> = Set() }
 
 fn Callers.send_bad_setting(edit self, request: [u8], counts_for: [Sample]) {
-  reply = write_bytes("clumsy", request, 1s).bytes().utf8_lossy()
-  expect reply.starts_with("ERR ") and reply.lines().size == 1
+  expect_one_refusal(request, "clumsy")
   @refused.extend(counts_for)
 }
 
@@ -577,6 +611,10 @@ fn Callers.send_command(self, command: Str) {
   } else {
     expect ask(command, "clumsy") == ask(command, "careful")
   }
+}
+
+fn Callers.compare(self) {
+  for command in ["STATUS", "REPORT", "PLAN"] { @send_command(command) }
 }
 
 fn Callers.resend(edit self) {
@@ -620,7 +658,7 @@ fn Callers.make(edit self, move: Move) {
     :other(choice) => @send_command(other_commands[choice % other_commands.size])
   }
 
-  for command in ["STATUS", "REPORT", "PLAN"] { @send_command(command) }
+  @compare()
 }
 
 test "no job starts until each refused setting is taken, and a refusal changes nothing else" (
@@ -691,11 +729,11 @@ test "a color that isn't UTF-8 is refused, and the job goes on" with scenarios {
   })
 }
 
-test "a design with a name after DESIGN is refused, and the earlier one stays" with scenarios {
+test "a design with a name after DESIGN is refused, and has to be sent again" with scenarios {
   with_server(() => {
     set_up("gold navy", two_lines)
     expect ask("DESIGN rose\nCOLOR red\nSTITCH 0 0\nEND") == "ERR usage DESIGN"
-    expect ask("PLAN").starts_with("OK stitches=22 ")
+    expect ask("PLAN") == "ERR resend DESIGN"
   })
 }
 

@@ -3,7 +3,7 @@ import ./design { Color, Instruction }
 import ./faults { Delay }
 import ./geometry { Offset, Reach }
 import ./hoop { Hoop, Oval, Rectangle, Span }
-import ./machine { Setting }
+import ./machine { Setting, SettingName }
 import ./placement { Degrees, Hundredths, Placement }
 import ./rack { Rack }
 import ./refusal { Refusal }
@@ -52,6 +52,20 @@ pub fn parse_command(line: [u8]) -> Command {
 
 // Whether a design's lines come after this one, even if it's refused.
 pub fn begins_design(line: [u8]) -> Bool { line.words().list() is ["DESIGN", ..] }
+
+// The settings that a line is an attempt at, whatever is wrong with the rest of it.
+pub fn attempted_settings(line: [u8]) -> List<SettingName> {
+  match line.words().list() {
+    ["HOOP", ..] => [:hoop]
+    ["NEEDLES", ..] => [:needles]
+    ["DESIGN", ..] => [:design]
+    ["PLACE", ..] => [:placement]
+    ["SET", "MAX-STITCH", ..] => [:max_stitch]
+    ["SET", "MAX-JUMP", ..] => [:max_jump]
+    ["SET", ..] => [:max_stitch, :max_jump]
+    else => []
+  }
+}
 
 // Parses one of the lines between DESIGN and END.
 pub fn parse_instruction(line: [u8]) -> Instruction {

@@ -34,6 +34,15 @@ test "a command with the wrong words is refused" {
   for line in lines { expect parse_command(line) fails :usage(_) }
 }
 
+test attempted_settings {
+  " HOOP\t"                    => [:hoop]
+  "PLACE"                      => [:placement]
+  "SET MAX-STITCH"             => [:max_stitch]
+  "SET  MAX-JUMP 5 MAX-STITCH" => [:max_jump]
+  "SET MAX-JUMP5"              => [:max_stitch, :max_jump]
+  "START HOOP"                 => []
+}
+
 expect parse_command("start") fails :unknown
 expect parse_command(concat(["NEEDLES ", [0xff]])) fails :bad_color(64)
 expect parse_command(concat(["PLACE 0 0 45", [0xb0]])) fails :bad_angle

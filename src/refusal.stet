@@ -1,6 +1,7 @@
 import ./geometry { Point }
 
-// Why a command was refused. A refused command changes nothing.
+// Why a command was refused. A refused command changes nothing, except that a setting has to be
+// sent again.
 pub type Refusal =
   | unknown
   | usage(form: Text)
@@ -11,13 +12,14 @@ pub type Refusal =
   | no_color
   | empty
   | in_design(line: Int, problem: Text)
+  | resend(settings: Text)
   | missing(command: Text)
   | hits_hoop(stitch: Int, at: Point)
   | busy
   | mid_thread
   | no_alarm
 
-// The first word is for programs, and the rest is for people.
+// The first word is for programs, as are the names after `resend`. The rest is for people.
 pub fn Refusal.explain(self) -> Text {
   match self {
     :unknown => "unknown command"
@@ -29,6 +31,7 @@ pub fn Refusal.explain(self) -> Text {
     :no_color => "color a COLOR has to come before the first STITCH"
     :empty => "empty the design has no stitches"
     :in_design(line, problem) => "{problem} (line {line} of the design)"
+    :resend(settings) => "resend {settings}"
     :missing(command) => "missing {command} has to come first"
     :hits_hoop(stitch, at) => "hoop stitch {stitch} of the design needs the needle at {at.x} {at.y}"
     :busy => "busy a job is under way, so finish it or CANCEL it"

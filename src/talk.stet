@@ -30,11 +30,7 @@ pub fn handle_connection(edit connection: Connection) {
     line = connection.read_line(max_line_size)
     if line.trim().is_empty() { continue }
 
-    var reply = run(
-      edit machine,
-      parse_or_skip(line, edit connection),
-      edit connection,
-    ) catch Refusal(refusal) {
+    var reply = answer(edit machine, line, edit connection) catch Refusal(refusal) {
       connection.send("ERR {refusal.explain()}\n")
 
       // The client may be speaking another protocol, so its later lines mustn't run as commands.
@@ -44,6 +40,13 @@ pub fn handle_connection(edit connection: Connection) {
 
     reply.push('\n')
     connection.send(reply)
+  }
+}
+
+fn answer(edit machine: Machine, line: [u8], edit connection: Connection) -> Text {
+  run(edit machine, parse_or_skip(line, edit connection), edit connection) catch Refusal(refusal) {
+    machine.note_refused(protocol.attempted_settings(line))
+    fail refusal
   }
 }
 
@@ -59,7 +62,7 @@ fn parse_or_skip(line: [u8], edit connection: Connection) -> Command {
 }
 
 fn run(edit machine: Machine, take command: Command, edit connection: Connection) -> Text {
-  // A command that's refused changes nothing.
+  // A command that's refused changes nothing here.
   claim if fails { identical(machine, old machine) }
 
   // However long a job is, no command sews more at once than other callers can wait for.
