@@ -122,6 +122,7 @@ These hold for every input. They don't rule out a panic: indexes and arithmetic 
 - **Commands.** A line that's taken means what its words say, including a hoop's shape, sides and corner. `PLACE`'s angle is only tested. A line is only read as `unknown` if its first word isn't a command. A design with a bad line is never taken.
 - **Setup.** A setting changes only what it names, and no other command changes the setup, apart from `LOAD`'s one spool. A job under way has the plan of the hoop, design, placement and limits that are set.
 - **Refusals.** A command that's refused leaves the setup and the job as they were. `ERR unknown` and `ERR line` also close the connection, and the machine goes with it.
+- **Sending again.** No job starts on a connection while its latest attempt at any setting is a refused one. A setting has to be sent again from when it's refused until it's taken, and no other line changes that. `PLAN` gets `resend` just when some setting has to be, and so does `START`, unless it gets `busy`. Which settings a refused line counts for, and the names in the reply, are only tested.
 - **The hoop.** Every stitch of a plan, including those that splitting adds, has cloth for 1 mm on each side, and a job sews only its plan's stitches. If a design is refused for the hoop, the place that's named is too close to it, and is that stitch or on the line that's sewn to it.
 - **Position.** A plan has the design's stitches in order, each in its block's color, and within 0.05 mm along each axis of where the placement's sine and cosine put it. There's nothing between two of them but the pieces of a stitch that's too long. Each piece ends within 0.05 mm along each axis of its even share of the placed line, and the last one exactly on the stitch.
 - **Thread.** No planned stitch is over `MAX-STITCH`. A design's own `JUMP` or `TRIM` is never sewn across. A plan trims at each `TRIM`, color change and jump over `MAX-JUMP`, and nowhere else between two stitches. A job's log has those same jumps and trims, and a trim wherever it backed up.
@@ -132,6 +133,7 @@ These hold for every input. They don't rule out a panic: indexes and arithmetic 
 ## What's only tested
 - That the angle is read as it's written, and that its sine and cosine are right, for every angle that can be given.
 - That valid commands are taken and run the right operation, that a mistake in one's arguments gets one refusal, that a design's lines are collected through `END`, and the limits and the timeouts for silent callers.
+- Which settings a refused line counts for, and that `ERR resend` names just those. With generated settings, mistakes and jobs, every other reply is compared with that of a caller who sent no refused setting.
 - That a design which fits isn't refused for its size, and that a stitch isn't split into many more pieces than it needs.
 - That the planned swaps are the fewest, against a search of every choice in small jobs and in some of 1,000 blocks, and that a job with no breaks asks for just those.
 - That jobs finish, which strokes a break costs, which of several breaks a stop names, and when `LOAD` is refused. A plain model predicts these, and the whole report, with generated breaks and operator mistakes.

@@ -93,6 +93,11 @@ pub fn Machine.set(edit self, take setting: Setting) {
   }
 }
 
+// Whether nothing has changed but `to_resend`.
+pub spec fn keeps_setup_and_job(before: Machine, after: Machine) -> Bool {
+  identical(after, Machine { ..before, to_resend: after.to_resend })
+}
+
 pub fn Machine.note_refused(edit self, names: [SettingName]) { @to_resend.extend(names) }
 
 fn Machine.check_not_busy(self) {
@@ -111,6 +116,8 @@ pub fn Machine.needles(self) -> read Rack { @rack else fail Refusal.missing("NEE
 pub fn Machine.last_job(self) -> read Job { @job else fail Refusal.missing("START") }
 
 pub fn Machine.plan(self) -> Plan {
+  claim (fails Refusal.resend(_)) == not @to_resend.is_empty()
+
   @check_nothing_to_resend()
   hoop = @hoop else fail Refusal.missing("HOOP")
   design = @design else fail Refusal.missing("DESIGN")
@@ -120,6 +127,12 @@ pub fn Machine.plan(self) -> Plan {
 // Begins a job on a fresh napkin.
 pub fn Machine.start(edit self) {
   claim if fails { identical(self, old self) }
+  claim if old @job is some(job) and job.is_under_way() {
+    fails Refusal.busy
+  } else {
+    (fails Refusal.resend(_)) == not @to_resend.is_empty()
+  }
+
   claim if succeeds {
     @job is some(job) and job.is_under_way() and job.log.is_empty()
   }

@@ -3,8 +3,9 @@ import net
 import tasks
 import server/listener { Connection }
 import ./design { Design, Draft }
-import ./machine { loads_spool, Machine, takes_setting }
-import ./protocol { Command }
+import ./job { Job }
+import ./machine { keeps_setup_and_job, loads_spool, Machine, SettingName, takes_setting }
+import ./protocol { attempted_settings, Command }
 import ./refusal { Refusal }
 import ./replies
 
@@ -22,10 +23,17 @@ pub const options: listener.Options = listener.Options {
 }
 
 pub fn handle_connection(edit connection: Connection) {
+  // No job starts while the caller's latest attempt at any setting is a refused one.
+  claim before Job.new(_) {
+    every name: SettingName { is_settled(name) }
+  }
+
   var machine = Machine.new()
 
   // Yielding keeps a caller who sends many commands at once from holding up the others.
   while tasks.yield_now() {
+    invariant every name: SettingName { is_settled(name) or machine.to_resend.has(name) }
+
     connection.mark_idle()  // A shutdown doesn't wait for a connection that is between requests.
     line = connection.read_line(max_line_size)
     if line.trim().is_empty() { continue }
@@ -43,9 +51,28 @@ pub fn handle_connection(edit connection: Connection) {
   }
 }
 
+// Whether each attempt at the setting that was refused has been followed by one that was taken.
+spec fn is_settled(name: SettingName) -> Bool {
+  after answer(_, line, _) failed _ {
+    not attempted_settings(line).has(name)
+      or any answer(_, later, _) returned _ { attempted_settings(later).has(name) }
+  }
+}
+
 fn answer(edit machine: Machine, line: [u8], edit connection: Connection) -> Text {
+  claim if fails { keeps_setup_and_job(old machine, machine) }
+
+  // A setting has to be sent again from when it's refused until it's taken, whatever else is sent.
+  claim every name: SettingName {
+    if attempted_settings(line).has(name) {
+      if succeeds or fails Refusal(_) { machine.to_resend.has(name) == fails }
+    } else {
+      machine.to_resend.has(name) == (old machine).to_resend.has(name)
+    }
+  }
+
   run(edit machine, parse_or_skip(line, edit connection), edit connection) catch Refusal(refusal) {
-    machine.note_refused(protocol.attempted_settings(line))
+    machine.note_refused(attempted_settings(line))
     fail refusal
   }
 }
