@@ -68,6 +68,7 @@ fn sew_largest_job(port: net.Port) {
   check(edit machine, "HOOP ROUND 20000", "OK")
   check(edit machine, "NEEDLES {List.filled_by(64, color).join(" ")}", "OK")
   check(edit machine, striped_design(500_001), "ERR limit there may be 500000 stitches")
+  check(edit machine, "START", "ERR resend DESIGN")
   check(edit machine, striped_design(500_000), "OK")
   check(edit machine, "PLACE 10 -10 33.33", "OK")
   check(edit machine, "PLAN", "OK stitches=500000 trims=1000 swaps=15")
