@@ -13,6 +13,9 @@ None.
 7. In a job with no breaks or unplanned `LOAD`s, nobody is asked to swap more spools than the design needs.
 8. No job starts while the caller's latest attempt at any setting is a refused one.
 9. A refused setting changes nothing except that it has to be sent again.
+10. Every napkin that's been sewn on in an order is counted exactly once, and one that's counted good has every stitch in the cloth.
+11. An order is complete just when it has as many good napkins as were ordered, and it never has more.
+12. With no breaks, `CANCEL`s, `SPOIL`s, new settings or unplanned `LOAD`s, a whole order takes the fewest swaps possible, and as many as `PLAN` said before it began.
 
 ## Other rules
 - Each connection's machine is gone when the connection closes. Each has room for the largest job, however small its designs, so a server with 1 GB takes three callers.
@@ -23,7 +26,12 @@ None.
 - Colors are compared exactly, so `Gold` and `gold` are different threads. A name is a printable word of up to 64 bytes, in UTF-8.
 - A design whose stitch touches the 1 mm margin is refused, even if it's only the end of a split piece that rounds onto it. The refusal counts the design's own `STITCH` lines, and not the plan's.
 - A position halfway between two units rounds up or to the right.
-- A swap uses an empty needle first, then a second spool of a color, and then the spool that's needed last. Loading an empty needle counts as a swap.
+- A swap uses an empty needle first, then a second spool of a color, and then the spool that's needed last, with a tie going to the lowest needle. Loading an empty needle counts as a swap.
+- In an order, the search for the spool that's needed last goes on through the other napkins that are left, taking them to have this design. So a `SPOIL` during the last napkin can change the swap that it's waiting for.
+- A napkin under way is still one of those left, and `PLAN` quotes for it as a whole napkin. The quote is for all that are left, even if the limit of 2,000 napkins would stop them.
+- A canceled napkin is spoiled if the needle went down at all, even with no thread.
+- An order's `swaps` counts a `LOAD` between jobs, and one of the color that's already there. It doesn't count `NEEDLES`.
+- An `ORDER` count that isn't a whole number gets `range`, as `SEW`'s does. A `SPOIL` of a word that isn't a number gets `usage`, as `LOAD`'s and `BREAK`'s do.
 - The machine picks needles from what's loaded as it sews, so after a break or an unplanned `LOAD`, its swaps may differ from `PLAN`'s. Spools stay on from one job to the next.
 - The sensor is up to five stitches late, and the machine isn't told how late. So it always backs up six, even into a color that had no gap, and even if that costs more swaps.
 - Until a break is noticed, other needles still sew, and so does a new spool on the broken one. Those stitches are sewn again after backing up.
