@@ -95,6 +95,7 @@ A command is a line of words. The reply is `OK …`, or `ERR word explanation`, 
 | `PLACE x y degrees` | Turns the design counterclockwise about its own origin, and puts that origin at x y. It replaces the last `PLACE`. |
 | `SET MAX-STITCH length` | Longer stitches are split evenly. It starts at 70. |
 | `SET MAX-JUMP length` | Longer jumps are trimmed, as is every color change. It starts at 30. |
+| `ORDER count`, `ORDER NONE` | Begins an order for 1 to 1,000 good napkins, or goes back to having none. It replaces the last order and its counts. |
 | `PLAN` | Lists what `START` would sew, through a line `END`. |
 
 | Sewing | |
@@ -107,8 +108,9 @@ A command is a line of words. The reply is `OK …`, or `ERR word explanation`, 
 | `RETHREAD` | Mends every broken thread after that stop. |
 | `CANCEL` | Abandons the job. |
 | `REPORT` | Lists every stroke of the latest job so far, through a line `END`. `sewn` counts the different stitches in the cloth, `resewn` the repeats, and `missed` the strokes with no thread. |
+| `TALLY` | Gives the order's counts, through a line `END`. `swaps` counts every `LOAD` taken since the `ORDER`. |
 
-The six settings are `HOOP`, `NEEDLES`, `DESIGN`, `PLACE`, `MAX-STITCH` and `MAX-JUMP`. One that's refused for any reason, even `busy`, has to be sent again, and only that same setting being taken, with any value, clears that. A refused `SET` counts for the limit that its second word names, or for both if it names neither. Until then, `START` and `PLAN` answer `ERR resend` and the names of all such settings in that order, as in `ERR resend NEEDLES PLACE`. That comes before `missing` and `hoop`, but after `usage` and `START`'s `busy`. A job under way carries on.
+The seven settings are `HOOP`, `NEEDLES`, `DESIGN`, `PLACE`, `MAX-STITCH`, `MAX-JUMP` and `ORDER`. One that's refused for any reason, even `busy`, has to be sent again, and only that same setting being taken, with any value, clears that. A refused `SET` counts for the limit that its second word names, or for both if it names neither. Until then, `START` and `PLAN` answer `ERR resend` and the names of all such settings in that order, as in `ERR resend NEEDLES PLACE`. That comes before `missing` and `hoop`, but after `usage` and `START`'s `busy`. A job under way carries on.
 
 The word after `ERR` is `usage`, `range`, `color`, `empty`, `limit`, `resend`, `missing`, `hoop`, `busy` or `threaded`. The server closes the connection after `unknown` (no such command), `line` (over 8,192 bytes) and `full` (no room for another caller), and after 15 idle minutes.
 

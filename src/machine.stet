@@ -3,6 +3,7 @@ import ./design { Color, Design }
 import ./faults { Delay }
 import ./hoop { Hoop }
 import ./job { Job }
+import ./order { Order }
 import ./placement { Placement }
 import ./plan { follows, JumpLimit, Limits, Plan }
 import ./rack { Rack }
@@ -16,6 +17,7 @@ pub type Setting =
   | placement(Placement)  // This replaces the last placement, and doesn't add to it.
   | max_stitch(StitchLimit)
   | max_jump(JumpLimit)
+  | order(Order?)
 
 // Refusals list the settings in this order.
 pub table SettingName | word: Str {
@@ -25,6 +27,7 @@ pub table SettingName | word: Str {
   placement           | "PLACE"
   max_stitch          | "MAX-STITCH"
   max_jump            | "MAX-JUMP"
+  order               | "ORDER"
 }
 
 table name_of(setting: Setting) -> SettingName {
@@ -34,6 +37,7 @@ table name_of(setting: Setting) -> SettingName {
   :placement(_)  => :placement
   :max_stitch(_) => :max_stitch
   :max_jump(_)   => :max_jump
+  :order(_)      => :order
 }
 
 pub type Machine {
@@ -42,6 +46,7 @@ pub type Machine {
   pub readonly design: Design? = none,
   pub readonly placement: Placement = placement.centered,
   pub readonly limits: Limits = Limits {},
+  pub readonly order: Order? = none,
   pub readonly to_resend: Set<SettingName> = Set(),  // those whose latest attempt was refused
   job: Job? = none,  // the job that's under way, or else the last one
 }
@@ -74,6 +79,7 @@ pub spec fn takes_setting(before: Machine, after: Machine, setting: Setting) -> 
       identical(after, Machine { ..rest, limits: Limits { ..limits, max_stitch } })
     :max_jump(max_jump) =>
       identical(after, Machine { ..rest, limits: Limits { ..limits, max_jump } })
+    :order(order) => identical(after, Machine { ..rest, order })
   }
 }
 
@@ -90,6 +96,7 @@ pub fn Machine.set(edit self, take setting: Setting) {
     :placement(placement) => @placement = placement
     :max_stitch(length) => @limits.max_stitch = length
     :max_jump(length) => @limits.max_jump = length
+    :order(order) => @order = order
   }
 }
 
@@ -114,6 +121,8 @@ fn Machine.check_nothing_to_resend(self) {
 pub fn Machine.needles(self) -> read Rack { @rack else fail Refusal.missing("NEEDLES") }
 
 pub fn Machine.last_job(self) -> read Job { @job else fail Refusal.missing("START") }
+
+pub fn Machine.current_order(self) -> read Order { @order else fail Refusal.missing("ORDER") }
 
 pub fn Machine.plan(self) -> Plan {
   claim (fails Refusal.resend(_)) == not @to_resend.is_empty()
@@ -175,6 +184,7 @@ pub fn Machine.load(edit self, number: Int, color: Color) {
   if @job is some(job) and job.is_mid_thread() { fail Refusal.mid_thread }
   rack.load(number - 1, color)
   if edit @job is some(job) { job.note_new_spool(number - 1) }
+  if edit @order is some(order) { order.note_swap() }
 }
 
 // Whether the needle has this color, and the others have what they had.

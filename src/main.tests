@@ -447,6 +447,7 @@ const bad_settings: List<(Sample, Text)> = [
   (:design, "DESIGN\nEND"),
   (:placement, "PLACE 5 5 361"),
   (:max_stitch, "SET MAX-STITCH 1"),
+  (:order, "ORDER 0"),
 ]
 
 const bad_commands: List<Text> = [
@@ -469,6 +470,7 @@ test "a caller whose commands are refused sews the same napkin as one who didn't
     (:placement, "PLACE 9 9 9"),
     (:max_stitch, "SET MAX-STITCH 9"),
     (:max_jump, "SET MAX-JUMP 9"),
+    (:order, "ORDER 9"),
   ]
 
   // Each step has a command that's taken, and those that its state then refuses.
@@ -541,6 +543,7 @@ test "a mistake in any request's arguments gets one refusal, and the machine sta
     (:placement, "PLACE 9 9 9"),
     (:max_stitch, "SET MAX-STITCH 9"),
     (:max_jump, "SET MAX-JUMP 9"),
+    (:order, "ORDER 9"),
   ]
   requests = [
     "PLAN",
@@ -552,6 +555,7 @@ test "a mistake in any request's arguments gets one refusal, and the machine sta
     "RETHREAD",
     "CANCEL",
     "REPORT",
+    "TALLY",
   ]
   with_server(() => {
     set_up("gold navy", two_lines)
@@ -575,7 +579,7 @@ test "a mistake in any request's arguments gets one refusal, and the machine sta
 
 const with_jump = "COLOR navy; STITCH 0 0; STITCH 90 0; JUMP; STITCH 90 20"
 
-// The six settings, in order, with two requests that are valid for each.
+// The seven settings, in order, with two requests that are valid for each.
 table Sample | word: Str    | first: Str                | second: Str {
   hoop       | "HOOP"       | "HOOP ROUND 1000"         | "HOOP RECT 400 400"
   needles    | "NEEDLES"    | "NEEDLES gold navy"       | "NEEDLES navy"
@@ -583,6 +587,7 @@ table Sample | word: Str    | first: Str                | second: Str {
   placement  | "PLACE"      | "PLACE 0 0 0"             | "PLACE 300 0 90"
   max_stitch | "MAX-STITCH" | "SET MAX-STITCH 70"       | "SET MAX-STITCH 20"
   max_jump   | "MAX-JUMP"   | "SET MAX-JUMP 30"         | "SET MAX-JUMP 5"
+  order      | "ORDER"      | "ORDER NONE"              | "ORDER 2"
 }
 
 // The clumsy caller sends every request, and the careful one leaves out the settings that are
@@ -614,7 +619,7 @@ fn Callers.send_command(self, command: Str) {
 }
 
 fn Callers.compare(self) {
-  for command in ["STATUS", "REPORT", "PLAN"] { @send_command(command) }
+  for command in ["STATUS", "REPORT", "PLAN", "TALLY"] { @send_command(command) }
 }
 
 fn Callers.resend(edit self) {
@@ -676,6 +681,20 @@ test "no job starts until each refused setting is taken, and a refusal changes n
     callers.send_command("CANCEL")
     callers.make(:resend)
     for command in ["START", "SEW", "REPORT"] { callers.send_command(command) }
+  })
+}
+
+test "an order needs no setup, and replaces the last one and its counts" with scenarios {
+  with_server(() => {
+    expect ask("TALLY") == "ERR missing ORDER has to come first"
+    expect ask("ORDER 1000\nTALLY") == "OK\nOK ordered=1000 good=0 spoiled=0 left=1000 swaps=0\nEND"
+
+    // Only a LOAD that's taken is a swap, even if it changes nothing.
+    expect ask("NEEDLES gold\nLOAD 1 navy\nLOAD 1 navy") == "OK\nOK\nOK"
+    expect ask("LOAD 2 navy").starts_with("ERR range ")
+    expect ask("TALLY") == "OK ordered=1000 good=0 spoiled=0 left=1000 swaps=2\nEND"
+    expect ask("ORDER 3\nTALLY") == "OK\nOK ordered=3 good=0 spoiled=0 left=3 swaps=0\nEND"
+    expect ask("ORDER NONE\nTALLY") == "OK\nERR missing ORDER has to come first"
   })
 }
 

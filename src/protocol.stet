@@ -4,6 +4,7 @@ import ./faults { Delay }
 import ./geometry { Offset, Reach }
 import ./hoop { Hoop, Oval, Rectangle, Span }
 import ./machine { Setting, SettingName }
+import ./order { max_ordered, Order }
 import ./placement { Degrees, Hundredths, Placement }
 import ./rack { Rack }
 import ./refusal { Refusal }
@@ -21,6 +22,7 @@ pub type Command =
   | cancel
   | status
   | report
+  | tally
 
 pub fn parse_command(line: [u8]) -> Command {
   claim if succeeds { spells_command(line.word_list(), result) }
@@ -37,6 +39,7 @@ pub fn parse_command(line: [u8]) -> Command {
     "DESIGN" => alone(verb, arguments, :design)
     "PLACE" => :set(:placement(parse_placement(arguments)))
     "SET" => :set(parse_limit(arguments))
+    "ORDER" => :set(:order(parse_order(arguments)))
     "PLAN" => alone(verb, arguments, :plan)
     "START" => alone(verb, arguments, :start)
     "SEW" => parse_sew(arguments)
@@ -46,6 +49,7 @@ pub fn parse_command(line: [u8]) -> Command {
     "CANCEL" => alone(verb, arguments, :cancel)
     "STATUS" => alone(verb, arguments, :status)
     "REPORT" => alone(verb, arguments, :report)
+    "TALLY" => alone(verb, arguments, :tally)
     else => fail Refusal.unknown
   }
 }
@@ -63,6 +67,7 @@ pub fn attempted_settings(line: [u8]) -> List<SettingName> {
     ["SET", "MAX-STITCH", ..] => [:max_stitch]
     ["SET", "MAX-JUMP", ..] => [:max_jump]
     ["SET", ..] => [:max_stitch, :max_jump]
+    ["ORDER", ..] => [:order]
     else => []
   }
 }
@@ -134,6 +139,14 @@ fn parse_limit(arguments: [[u8]]) -> Setting {
   }
 }
 
+fn parse_order(arguments: [[u8]]) -> Order? {
+  match arguments {
+    ["NONE"] => none
+    [count] => Order(parse_number(count, "the count", 1, max_ordered))
+    else => fail Refusal.usage("ORDER count | NONE")
+  }
+}
+
 fn parse_sew(arguments: [[u8]]) -> Command {
   match arguments {
     [] => :sew(design.max_stitches)
@@ -183,7 +196,7 @@ fn parse_number(word: [u8], what: Str, low: Int, high: Int) -> Int {
 spec fn begins_with_verb(words: [[u8]]) -> Bool {
   [verb, ..] = words else return false
   verb is "HOOP" | "NEEDLES" | "DESIGN" | "PLACE" | "SET" | "PLAN" | "START" | "SEW" | "LOAD"
-    | "BREAK" | "RETHREAD" | "CANCEL" | "STATUS" | "REPORT"
+    | "BREAK" | "RETHREAD" | "CANCEL" | "STATUS" | "REPORT" | "ORDER" | "TALLY"
 }
 
 spec fn spells_command(words: [[u8]], command: Command) -> Bool {
@@ -208,6 +221,7 @@ spec fn spells_command(words: [[u8]], command: Command) -> Bool {
     :cancel => words is ["CANCEL"]
     :status => words is ["STATUS"]
     :report => words is ["REPORT"]
+    :tally => words is ["TALLY"]
   }
 }
 
@@ -219,6 +233,8 @@ spec fn spells_setting(words: [[u8]], setting: Setting) -> Bool {
     :placement(placement) => words is ["PLACE", ..] and spells_placement(words[1..], placement)
     :max_stitch(length) => words is ["SET", "MAX-STITCH", word] and spells_number(word, length)
     :max_jump(length) => words is ["SET", "MAX-JUMP", word] and spells_number(word, length)
+    :order(none) => words is ["ORDER", "NONE"]
+    :order(some(order)) => words is ["ORDER", word] and spells_order(word, order)
   }
 }
 
@@ -234,6 +250,11 @@ spec fn spells_instruction(words: [[u8]], instruction: Instruction) -> Bool {
 spec fn spells_rack(words: [[u8]], rack: Rack) -> Bool {
   rack.spools.size == words.size
     and every needle, spool in rack.spools { words[needle] == (spool else "-") }
+}
+
+// An order begins with nothing counted.
+spec fn spells_order(word: [u8], order: Order) -> Bool {
+  spells_number(word, order.ordered) and order.swaps == 0
 }
 
 // The sine and cosine are left to the tests.

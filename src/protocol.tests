@@ -18,6 +18,7 @@ test "a number is taken at each end of its range, and refused past it" {
     ("PLACE 0 # 0", -100_000, 100_000),
     ("SET MAX-STITCH #", 2, 100_000),
     ("SET MAX-JUMP #", 0, 100_000),
+    ("ORDER #", 1, 1_000),
     ("SEW #", 1, 500_000),
     ("BREAK 1 #", 0, 5),
   ]
@@ -32,6 +33,9 @@ test "a number is taken at each end of its range, and refused past it" {
 test "a command with the wrong words is refused" {
   lines = ["START now", "DESIGN L", "SEW 1 2", "LOAD 1", "LOAD one red", "BREAK", "BREAK soon"]
   for line in lines { expect parse_command(line) fails :usage(_) }
+  for line in ["ORDER", "ORDER 1 2", "ORDER NONE 1", "TALLY 1"] {
+    expect parse_command(line) fails :usage(_)
+  }
 }
 
 test attempted_settings {
@@ -40,6 +44,7 @@ test attempted_settings {
   "SET MAX-STITCH"             => [:max_stitch]
   "SET  MAX-JUMP 5 MAX-STITCH" => [:max_jump]
   "SET MAX-JUMP5"              => [:max_stitch, :max_jump]
+  "ORDER"                      => [:order]
   "START HOOP"                 => []
 }
 

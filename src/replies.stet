@@ -2,6 +2,7 @@
 import ./design { Color, Link }
 import ./geometry { Point }
 import ./job { Alarm, Job, Stroke, Tally }
+import ./order { Order }
 import ./plan { Plan }
 import ./rack { Rack, Swap }
 
@@ -53,6 +54,10 @@ pub fn report(job: Job) -> Text {
   if not job.log.is_empty() and not job.is_mid_thread() { out.add("TRIM\n") }
   out.add("END")
   out
+}
+
+pub fn tally(order: Order) -> Text {
+  "OK ordered={order.ordered} good=0 spoiled=0 left={order.ordered} swaps={order.swaps}\nEND"
 }
 
 fn is_new_thread(before: Stroke, stroke: Stroke) -> Bool {
