@@ -107,8 +107,10 @@ pub spec fn keeps_setup_and_job(before: Machine, after: Machine) -> Bool {
 
 pub fn Machine.note_refused(edit self, names: [SettingName]) { @to_resend.extend(names) }
 
+pub fn Machine.is_busy(self) -> Bool { @job is some(job) and job.is_under_way() }
+
 fn Machine.check_not_busy(self) {
-  if @job is some(job) and job.is_under_way() { fail Refusal.busy }
+  if @is_busy() { fail Refusal.busy }
 }
 
 // A caller may send START without waiting to hear that a setting was refused.
@@ -128,6 +130,7 @@ pub fn Machine.plan(self) -> Plan {
   claim (fails Refusal.resend(_)) == not @to_resend.is_empty()
 
   @check_nothing_to_resend()
+  if @order is some(order) { order.check_not_complete() }
   hoop = @hoop else fail Refusal.missing("HOOP")
   design = @design else fail Refusal.missing("DESIGN")
   Plan(design, @placement, hoop, @limits)
@@ -147,6 +150,8 @@ pub fn Machine.start(edit self) {
   }
 
   @check_not_busy()
+  @check_nothing_to_resend()
+  if @order is some(order) { order.check_room() }
   plan = @plan()
   if @rack is none { fail Refusal.missing("NEEDLES") }
   @job = Job(plan)
@@ -154,7 +159,9 @@ pub fn Machine.start(edit self) {
 
 pub fn Machine.sew(edit self, count: Size) {
   edit job = @job else fail Refusal.missing("START")
+  if not job.is_under_way() { return }
   job.sew(@rack else panic("a job can't start without needles"), count)
+  if not job.is_under_way() and edit @order is some(order) { order.record(job) }
 }
 
 // `number` counts from 1.
@@ -170,7 +177,9 @@ pub fn Machine.rethread(edit self) {
 
 pub fn Machine.cancel(edit self) {
   edit job = @job else fail Refusal.missing("START")
-  if job.is_under_way() { job.cancel() }
+  if not job.is_under_way() { return }
+  job.cancel()
+  if edit @order is some(order) { order.record(job) }
 }
 
 // `number` counts from 1.

@@ -698,6 +698,127 @@ test "an order needs no setup, and replaces the last one and its counts" with sc
   })
 }
 
+const clean = "resewn=0 missed=0 breaks=0"
+const complete = "ERR complete the order has all of its good napkins"
+
+// Starts and finishes a napkin that needs no help.
+fn sew_napkin() { expect ask("START\nSEW") == "OK READY next=1\nOK DONE" }
+
+// Takes the colors with spaces between them, and gives each one stitch.
+fn dots(colors: Str) -> Text {
+  names = colors.words().list()
+  List.filled_by(names.size, i => "COLOR {names[i]}; STITCH {i * 10} 0").join(";")
+}
+
+test "an order counts its napkins, and takes no more once it's complete" with scenarios {
+  with_server(() => {
+    set_up("gold", across)
+    expect ask("TALLY") == "ERR missing ORDER has to come first"
+    expect ask("ORDER 2") == "OK"
+    sew_napkin()
+    expect ask("START\nSEW 1") == "OK READY next=1\nOK READY next=2"
+    expect ask("TALLY") == """
+      OK ordered=2 good=1 spoiled=0 left=1 swaps=0
+      NAPKIN 1 GOOD sewn=2 {clean}
+      NAPKIN 2 SEWING sewn=1 {clean}
+      END
+      """
+    expect ask("SEW\nSTART\nPLAN") == "OK DONE\n{complete}\n{complete}"
+    expect ask("ORDER NONE\nSTART") == "OK\nOK READY next=1"
+  })
+}
+
+test "a canceled napkin is spoiled unless it's unmarked, and a break doesn't spoil one"
+    with scenarios {
+  with_server(() => {
+    set_up("gold", across)
+    expect ask("ORDER 1\nSTART\nCANCEL") == "OK\nOK READY next=1\nOK"
+    expect ask("TALLY") == "OK ordered=1 good=0 spoiled=0 left=1 swaps=0\nEND"
+    expect ask("START\nSEW 1\nCANCEL") == "OK READY next=1\nOK READY next=2\nOK"
+    expect ask("START\nBREAK 2 0\nSEW") == "OK READY next=1\nOK\nOK BREAK needle=1 noticed=2 next=1"
+    expect ask("RETHREAD\nSEW\nCANCEL") == "OK\nOK DONE\nOK"
+    expect ask("TALLY") == """
+      OK ordered=1 good=1 spoiled=1 left=0 swaps=0
+      NAPKIN 1 SPOILED sewn=1 {clean}
+      NAPKIN 2 GOOD sewn=2 resewn=1 missed=1 breaks=1
+      END
+      """
+  })
+}
+
+test "a needle with no thread marks the linen, and a napkin is only counted once" with scenarios {
+  with_server(() => {
+    set_up("gold", across)
+    _ = ask("ORDER 2\nSTART\nBREAK 1 0\nSEW\nCANCEL\nCANCEL\nSEW\nSTART\nSEW\nSEW\nCANCEL")
+    expect ask("TALLY") == """
+      OK ordered=2 good=1 spoiled=1 left=1 swaps=0
+      NAPKIN 1 SPOILED sewn=0 resewn=0 missed=1 breaks=1
+      NAPKIN 2 GOOD sewn=2 {clean}
+      END
+      """
+  })
+}
+
+test "a refused ORDER has to be sent again, and the last order stays until then" with scenarios {
+  with_server(() => {
+    set_up("gold", across)
+    for command in ["ORDER 1001", "PLACE 0 0 400"] { expect ask(command).starts_with("ERR range ") }
+    expect ask("START") == "ERR resend PLACE ORDER"
+    expect ask("PLACE 0 0 0\nORDER 1\nSTART") == "OK\nOK\nOK READY next=1"
+    expect ask("ORDER 5").starts_with("ERR busy ")
+    expect ask("SEW\nSTART\nPLAN") == "OK DONE\nERR resend ORDER\nERR resend ORDER"
+    expect ask("TALLY").starts_with("OK ordered=1 good=1 spoiled=0 left=0 swaps=0\n")
+    expect ask("ORDER 5\nTALLY") == "OK\nOK ordered=5 good=0 spoiled=0 left=5 swaps=0\nEND"
+    expect ask("STATUS") == "OK DONE"
+
+    // The last order's job isn't one of this order's.
+    expect ask("SEW\nCANCEL\nTALLY")
+      == "OK DONE\nOK\nOK ordered=5 good=0 spoiled=0 left=5 swaps=0\nEND"
+  })
+}
+
+test "an order carries on when the settings change between napkins" with scenarios {
+  with_server(() => {
+    set_up("gold", across)
+    expect ask("ORDER 2") == "OK"
+    sew_napkin()
+    expect ask("PLACE 480 0 0\nSTART").starts_with("OK\nERR hoop ")
+    expect ask("PLACE 0 0 0\n{design_request(dots("navy"))}") == "OK\nOK"
+    expect ask("START") == "OK SWAP needle=1 remove=gold load=navy next=1"
+    expect ask("LOAD 1 navy\nSEW") == "OK\nOK DONE"
+    expect ask("TALLY") == """
+      OK ordered=2 good=2 spoiled=0 left=0 swaps=1
+      NAPKIN 1 GOOD sewn=2 {clean}
+      NAPKIN 2 GOOD sewn=1 {clean}
+      END
+      """
+    expect ask("PLACE 500 0 0\nSTART\nPLAN") == "OK\n{complete}\n{complete}"
+  })
+}
+
+test "an order stops at 2,000 napkins, and is complete if the last was all that it needed"
+    with scenarios {
+  is_last_good = each(false, true)
+  with_server(() => {
+    set_up("gold", across)
+    _ = ask("ORDER 1{"\nSTART\nSEW 1\nCANCEL".repeat(1_999)}")
+    expect ask("START\nCANCEL\nSTART\nSEW 1")
+      == "OK READY next=1\nOK\nOK READY next=1\nOK READY next=2"
+    expect ask("START").starts_with("ERR busy ")
+    if is_last_good {
+      expect ask("SEW\nSTART") == "OK DONE\n{complete}"
+    } else {
+      limit = "ERR limit there may be 2000 napkins in an order at most"
+      expect ask("CANCEL\nSTART") == "OK\n{limit}"
+      expect ask("PLAN").starts_with("OK stitches=2 ")
+      expect ask("PLACE 480 0 0\nSTART") == "OK\n{limit}"
+      expect ask("PLACE\nSTART").ends_with("\nERR resend PLACE")
+    }
+
+    expect ask("TALLY").lines().size == 2_002
+  })
+}
+
 test "a job's commands need a job, and a job needs needles" with scenarios {
   with_server(() => {
     expect ask("HOOP ROUND 1000\nDESIGN\nCOLOR red\nSTITCH 0 0\nEND") == "OK\nOK"

@@ -254,7 +254,7 @@ spec fn spells_rack(words: [[u8]], rack: Rack) -> Bool {
 
 // An order begins with nothing counted.
 spec fn spells_order(word: [u8], order: Order) -> Bool {
-  spells_number(word, order.ordered) and order.swaps == 0
+  spells_number(word, order.ordered) and order.napkins.is_empty() and order.swaps == 0
 }
 
 // The sine and cosine are left to the tests.

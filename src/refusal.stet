@@ -13,6 +13,7 @@ pub type Refusal =
   | empty
   | in_design(line: Int, problem: Text)
   | resend(settings: Text)
+  | complete
   | missing(command: Text)
   | hits_hoop(stitch: Int, at: Point)
   | busy
@@ -32,6 +33,7 @@ pub fn Refusal.explain(self) -> Text {
     :empty => "empty the design has no stitches"
     :in_design(line, problem) => "{problem} (line {line} of the design)"
     :resend(settings) => "resend {settings}"
+    :complete => "complete the order has all of its good napkins"
     :missing(command) => "missing {command} has to come first"
     :hits_hoop(stitch, at) => "hoop stitch {stitch} of the design needs the needle at {at.x} {at.y}"
     :busy => "busy a job is under way, so finish it or CANCEL it"

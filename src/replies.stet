@@ -2,7 +2,7 @@
 import ./design { Color, Link }
 import ./geometry { Point }
 import ./job { Alarm, Job, Stroke, Tally }
-import ./order { Order }
+import ./machine { Machine }
 import ./plan { Plan }
 import ./rack { Rack, Swap }
 
@@ -38,9 +38,7 @@ pub fn plan_listing(plan: Plan, rack: Rack) -> Text {
 
 // Lists what the needle did, in the words of the plan's listing.
 pub fn report(job: Job) -> Text {
-  Tally { sewn, resewn, missed } = job.tally()
-  var out = "OK stitches={job.plan.drops.size} sewn={sewn} resewn={resewn} missed={missed}"
-  out.add(" breaks={job.breaks}\n")
+  var out = "OK stitches={job.plan.drops.size} {describe_counts(job.tally(), job.breaks)}\n"
   for index, stroke in job.log {
     if index > 0 { out.add(link_line(stroke.link)) }
     if index == 0 or is_new_thread(job.log[index - 1], stroke) {
@@ -56,8 +54,27 @@ pub fn report(job: Job) -> Text {
   out
 }
 
-pub fn tally(order: Order) -> Text {
-  "OK ordered={order.ordered} good=0 spoiled=0 left={order.ordered} swaps={order.swaps}\nEND"
+pub fn tally(machine: Machine) -> Text {
+  order = machine.current_order()
+  var out = "OK ordered={order.ordered} good={order.count(:good)} spoiled={order.count(:spoiled)}"
+  out.add(" left={order.left()} swaps={order.swaps}\n")
+  for index, napkin in order.napkins {
+    out.add(
+      "NAPKIN {index + 1} {napkin.grade.word} {describe_counts(napkin.tally, napkin.breaks)}\n"
+    )
+  }
+
+  if machine.is_busy() {
+    job = machine.last_job()
+    out.add("NAPKIN {order.napkins.size + 1} SEWING {describe_counts(job.tally(), job.breaks)}\n")
+  }
+
+  out.add("END")
+  out
+}
+
+fn describe_counts(counts: Tally, breaks: Size) -> Text {
+  "sewn={counts.sewn} resewn={counts.resewn} missed={counts.missed} breaks={breaks}"
 }
 
 fn is_new_thread(before: Stroke, stroke: Stroke) -> Bool {

@@ -133,7 +133,7 @@ fn run(edit machine: Machine, take command: Command, edit connection: Connection
       connection.reserve_memory(job.log.size * listing_bytes_per_stitch)
       return replies.report(job)
     }
-    :tally => return replies.tally(machine.current_order())
+    :tally => return replies.tally(machine)
   }
 
   "OK"
