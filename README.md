@@ -108,11 +108,12 @@ A command is a line of words. The reply is `OK …`, or `ERR word explanation`, 
 | `RETHREAD` | Mends every broken thread after that stop. |
 | `CANCEL` | Abandons the job. |
 | `REPORT` | Lists every stroke of the latest job so far, through a line `END`. `sewn` counts the different stitches in the cloth, `resewn` the repeats, and `missed` the strokes with no thread. |
+| `SPOIL napkin` | Marks one of the order's napkins as spoiled, at any time after its job has ended. |
 | `TALLY` | Gives the order's counts, and then each napkin's as in its `REPORT`, through a line `END`. A napkin is `GOOD`, `SPOILED` or `SEWING`. `swaps` counts every `LOAD` taken since the `ORDER`. |
 
 The seven settings are `HOOP`, `NEEDLES`, `DESIGN`, `PLACE`, `MAX-STITCH`, `MAX-JUMP` and `ORDER`. One that's refused for any reason, even `busy`, has to be sent again, and only that same setting being taken, with any value, clears that. A refused `SET` counts for the limit that its second word names, or for both if it names neither. Until then, `START` and `PLAN` answer `ERR resend` and the names of all such settings in that order, as in `ERR resend NEEDLES PLACE`. That comes before `missing` and `hoop`, but after `usage` and `START`'s `busy`. A job under way carries on.
 
-In an order, each `START` begins the next napkin, numbered from 1, and the other settings may change between napkins. A napkin is good once its job is `DONE`. A canceled one is spoiled, unless the needle never went down, and then the next takes its number. The napkins left are the number ordered, less the good ones. When none is left, `START` and `PLAN` get `ERR complete`. Otherwise `START` gets `ERR limit` once the order has 2,000 napkins. Both come after `resend` and before `hoop`.
+In an order, each `START` begins the next napkin, numbered from 1, and the other settings may change between napkins. A napkin is good once its job is `DONE`. A canceled one is spoiled, unless the needle never went down, and then the next takes its number. The napkins left are the number ordered, less the good ones. When none is left, `START` and `PLAN` get `ERR complete`, until a `SPOIL` opens the order again. Otherwise `START` gets `ERR limit` once the order has 2,000 napkins. Both come after `resend` and before `hoop`.
 
 The word after `ERR` is `usage`, `range`, `color`, `empty`, `limit`, `resend`, `complete`, `missing`, `hoop`, `busy` or `threaded`. The server closes the connection after `unknown` (no such command), `line` (over 8,192 bytes) and `full` (no room for another caller), and after 15 idle minutes.
 

@@ -183,6 +183,12 @@ pub fn Machine.cancel(edit self) {
 }
 
 // `number` counts from 1.
+pub fn Machine.spoil(edit self, number: Int) {
+  edit order = @order else fail Refusal.missing("ORDER")
+  order.spoil(number)
+}
+
+// `number` counts from 1.
 pub fn Machine.load(edit self, number: Int, color: Color) {
   claim if succeeds { loads_spool(old self, self, number, color) }
 

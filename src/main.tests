@@ -457,6 +457,7 @@ const bad_commands: List<Text> = [
   "BREAK 0",
   "BREAK 23",
   "BREAK 20 6",
+  "SPOIL 0",
 ]
 
 test "a caller whose commands are refused sews the same napkin as one who didn't send them"
@@ -555,6 +556,7 @@ test "a mistake in any request's arguments gets one refusal, and the machine sta
     "RETHREAD",
     "CANCEL",
     "REPORT",
+    "SPOIL 1",
     "TALLY",
   ]
   with_server(() => {
@@ -634,7 +636,7 @@ const vague_sets = ["SET", "SET MAXSTITCH 40", "SET max-jump 9", "SET 9 MAX-JUMP
 
 const other_commands = [
   "SEW", "SEW 1", "SEW 0", "LOAD 1 gold", "LOAD 1 navy", "LOAD 3 red", "BREAK 2 0", "BREAK 0",
-  "RETHREAD", "CANCEL", "START now", "PLAN now",
+  "RETHREAD", "CANCEL", "START now", "PLAN now", "SPOIL 1",
 ]
 
 // A u8 chooses from a list.
@@ -713,7 +715,10 @@ fn dots(colors: Str) -> Text {
 test "an order counts its napkins, and takes no more once it's complete" with scenarios {
   with_server(() => {
     set_up("gold", across)
-    expect ask("TALLY") == "ERR missing ORDER has to come first"
+    for command in ["TALLY", "SPOIL 1"] {
+      expect ask(command) == "ERR missing ORDER has to come first"
+    }
+
     expect ask("ORDER 2") == "OK"
     sew_napkin()
     expect ask("START\nSEW 1") == "OK READY next=1\nOK READY next=2"
@@ -756,6 +761,33 @@ test "a needle with no thread marks the linen, and a napkin is only counted once
       NAPKIN 2 GOOD sewn=2 {clean}
       END
       """
+  })
+}
+
+test "a napkin can be spoiled once its job has ended, which opens the order again" with scenarios {
+  with_server(() => {
+    set_up("gold", across)
+    expect ask("ORDER 2") == "OK"
+    sew_napkin()
+    expect ask("START") == "OK READY next=1"
+    for number in ["2", "3", "0", "-1", "1.5", "9".repeat(30), "9".repeat(400)] {
+      expect ask("SPOIL {number}")
+        == "ERR range the napkin must be one of this order's whose job has ended"
+    }
+
+    expect ask("SPOIL 1\nSPOIL 1\nSEW") == "OK\nOK\nOK DONE"
+    sew_napkin()
+    report = ask("REPORT")
+    expect ask("START\nSPOIL 3") == "{complete}\nOK"
+    expect ask("TALLY") == """
+      OK ordered=2 good=1 spoiled=2 left=1 swaps=0
+      NAPKIN 1 SPOILED sewn=2 {clean}
+      NAPKIN 2 GOOD sewn=2 {clean}
+      NAPKIN 3 SPOILED sewn=2 {clean}
+      END
+      """
+    expect ask("REPORT") == report
+    expect ask("STATUS\nSTART") == "OK DONE\nOK READY next=1"
   })
 }
 
@@ -807,6 +839,7 @@ test "an order stops at 2,000 napkins, and is complete if the last was all that 
     expect ask("START").starts_with("ERR busy ")
     if is_last_good {
       expect ask("SEW\nSTART") == "OK DONE\n{complete}"
+      expect ask("SPOIL 2000\nSTART").starts_with("OK\nERR limit ")
     } else {
       limit = "ERR limit there may be 2000 napkins in an order at most"
       expect ask("CANCEL\nSTART") == "OK\n{limit}"

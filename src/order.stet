@@ -44,4 +44,10 @@ pub fn Order.record(edit self, job: Job) {
   @napkins.push(Napkin { grade, tally: job.tally(), breaks: job.breaks })
 }
 
+// `number` counts from 1.
+pub fn Order.spoil(edit self, number: Int) {
+  if not (1 <= number <= @napkins.size) { fail Refusal.no_napkin }
+  @napkins[number - 1].grade = :spoiled
+}
+
 pub fn Order.note_swap(edit self) { @swaps += 1 }

@@ -22,6 +22,7 @@ pub type Command =
   | cancel
   | status
   | report
+  | spoil(napkin: Int)
   | tally
 
 pub fn parse_command(line: [u8]) -> Command {
@@ -49,6 +50,7 @@ pub fn parse_command(line: [u8]) -> Command {
     "CANCEL" => alone(verb, arguments, :cancel)
     "STATUS" => alone(verb, arguments, :status)
     "REPORT" => alone(verb, arguments, :report)
+    "SPOIL" => parse_spoil(arguments)
     "TALLY" => alone(verb, arguments, :tally)
     else => fail Refusal.unknown
   }
@@ -172,6 +174,16 @@ fn parse_break(arguments: [[u8]]) -> Command {
   }
 }
 
+fn parse_spoil(arguments: [[u8]]) -> Command {
+  match arguments {
+    [napkin] if napkin.to_int() is some(number) => :spoil(number)
+    [napkin] if looks_like_number(napkin) => fail Refusal.no_napkin  // It's huge, or not whole.
+    else => fail Refusal.usage("SPOIL napkin")
+  }
+}
+
+fn looks_like_number(word: [u8]) -> Bool { word.all(byte => byte is '0'..='9' | '+' | '-' | '.') }
+
 fn parse_offset(x: [u8], y: [u8]) -> Offset { Offset { x: parse_reach(x), y: parse_reach(y) } }
 
 fn parse_reach(word: [u8]) -> Reach {
@@ -196,7 +208,7 @@ fn parse_number(word: [u8], what: Str, low: Int, high: Int) -> Int {
 spec fn begins_with_verb(words: [[u8]]) -> Bool {
   [verb, ..] = words else return false
   verb is "HOOP" | "NEEDLES" | "DESIGN" | "PLACE" | "SET" | "PLAN" | "START" | "SEW" | "LOAD"
-    | "BREAK" | "RETHREAD" | "CANCEL" | "STATUS" | "REPORT" | "ORDER" | "TALLY"
+    | "BREAK" | "RETHREAD" | "CANCEL" | "STATUS" | "REPORT" | "ORDER" | "SPOIL" | "TALLY"
 }
 
 spec fn spells_command(words: [[u8]], command: Command) -> Bool {
@@ -221,6 +233,7 @@ spec fn spells_command(words: [[u8]], command: Command) -> Bool {
     :cancel => words is ["CANCEL"]
     :status => words is ["STATUS"]
     :report => words is ["REPORT"]
+    :spoil(napkin) => words is ["SPOIL", word] and spells_number(word, napkin)
     :tally => words is ["TALLY"]
   }
 }

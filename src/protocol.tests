@@ -33,7 +33,7 @@ test "a number is taken at each end of its range, and refused past it" {
 test "a command with the wrong words is refused" {
   lines = ["START now", "DESIGN L", "SEW 1 2", "LOAD 1", "LOAD one red", "BREAK", "BREAK soon"]
   for line in lines { expect parse_command(line) fails :usage(_) }
-  for line in ["ORDER", "ORDER 1 2", "ORDER NONE 1", "TALLY 1"] {
+  for line in ["ORDER", "ORDER 1 2", "ORDER NONE 1", "TALLY 1", "SPOIL", "SPOIL one", "SPOIL 1 2"] {
     expect parse_command(line) fails :usage(_)
   }
 }

@@ -7,6 +7,7 @@ pub type Refusal =
   | usage(form: Text)
   | range(what: Text, low: Int, high: Int)
   | bad_angle
+  | no_napkin
   | bad_color(max_size: Int)
   | too_many(what: Text, limit: Int)
   | no_color
@@ -27,6 +28,7 @@ pub fn Refusal.explain(self) -> Text {
     :usage(form) => "usage {form}"
     :range(what, low, high) => "range {what} must be a whole number from {low} to {high}"
     :bad_angle => "range an angle must be from -360 to 360, with at most two decimals"
+    :no_napkin => "range the napkin must be one of this order's whose job has ended"
     :bad_color(max_size) => "color a color is a printable word of up to {max_size} bytes"
     :too_many(what, limit) => "limit there may be {limit} {what} at most"
     :no_color => "color a COLOR has to come before the first STITCH"

@@ -114,6 +114,7 @@ fn run(edit machine: Machine, take command: Command, edit connection: Connection
     :break_thread(stitch, delay) => machine.add_break(stitch, delay)
     :rethread => machine.rethread()
     :cancel => machine.cancel()
+    :spoil(napkin) => machine.spoil(napkin)
     :plan => {
       plan = machine.plan()
       connection.reserve_memory(plan.drops.size * listing_bytes_per_stitch)
