@@ -94,7 +94,8 @@ pub fn Job.is_under_way(self) -> Bool { not @is_canceled and @next < @plan.drops
 
 // The needle is chosen from the spools that are on the machine now. So it doesn't matter whether
 // the operator made the swaps that were planned, or the machine has backed up over one.
-pub fn Job.state(self, rack: Rack) -> State {
+// `napkins_after` only affects which spool a swap gives up.
+pub fn Job.state(self, rack: Rack, napkins_after: Size = 0) -> State {
   // After a break, sewing resumes at or before the first stitch that's missing.
   claim if result is :needs_thread(_) {
     every stitch in 0..@next { is_sewn(@log, @plan, stitch) }
@@ -119,7 +120,7 @@ pub fn Job.state(self, rack: Rack) -> State {
   block = @plan.drops.get(@next)?.block else return :done
   color = @plan.colors[block]
   if rack.needle_with(color) is some(needle) { return :ready(needle) }
-  :needs_swap(rack.swap_for(color, @plan.colors[block + 1..]))
+  :needs_swap(rack.swap_at(@plan.colors, block, napkins_after))
 }
 
 // Whether a thread runs from a needle into the cloth, and the next stitch carries on with it.

@@ -2,7 +2,7 @@
 import ./design { Color, Design }
 import ./faults { Delay }
 import ./hoop { Hoop }
-import ./job { Job }
+import ./job { Job, State }
 import ./order { Order }
 import ./placement { Placement }
 import ./plan { follows, JumpLimit, Limits, Plan }
@@ -125,6 +125,14 @@ pub fn Machine.needles(self) -> read Rack { @rack else fail Refusal.missing("NEE
 pub fn Machine.last_job(self) -> read Job { @job else fail Refusal.missing("START") }
 
 pub fn Machine.current_order(self) -> read Order { @order else fail Refusal.missing("ORDER") }
+
+// How many napkins are left after the one that's under way, or else after the next one.
+pub fn Machine.napkins_after(self) -> Size {
+  order = @order else return 0
+  max(order.left() - 1, 0)
+}
+
+pub fn Machine.state(self) -> State { @last_job().state(@needles(), @napkins_after()) }
 
 pub fn Machine.plan(self) -> Plan {
   claim (fails Refusal.resend(_)) == not @to_resend.is_empty()

@@ -112,9 +112,7 @@ fn take_step(edit machine: Machine, edit model: Model, step: Step) {
 
   expect machine.last_job().next + 1 == model.next
   expect (state_of(machine) is :needs_thread(_)) == (model.stop is not none)
-  if model.stop is some(stop) {
-    expect replies.status(machine.last_job(), machine.needles()) == stop
-  }
+  if model.stop is some(stop) { expect replies.status(machine) == stop }
 }
 
 fn state_of(machine: Machine) -> State { machine.last_job().state(machine.needles()) }
@@ -214,7 +212,7 @@ test "a job with no breaks asks for the swaps that PLAN listed, and sews that li
     spools: List.filled(needles, none),
   })
 
-  listing = replies.plan_listing(machine.plan(), machine.needles()).lines()[1..]
+  listing = replies.plan_listing(machine.plan(), machine).lines()[1..]
 
   var asked = List<Text>()
   loop {

@@ -828,6 +828,60 @@ test "an order carries on when the settings change between napkins" with scenari
   })
 }
 
+test "in an order, the spool that's kept is the one that the next napkin needs first"
+    with scenarios {
+  with_server(() => {
+    set_up("gold navy", dots("gold navy rose"))
+    alone = ask("PLAN")
+    expect alone.starts_with("OK stitches=3 trims=3 swaps=1\n")
+    expect alone.contains("\nSWAP needle=1 remove=gold load=rose\n")
+    expect ask("ORDER 2") == "OK"
+    expect ask("PLAN").contains("\nSWAP needle=2 remove=navy load=rose\n")
+    expect ask("START\nSEW") == "OK READY next=1\nOK SWAP needle=2 remove=navy load=rose next=3"
+    expect ask("LOAD 2 rose\nSEW") == "OK\nOK DONE"
+    expect ask("START\nSEW") == "OK READY next=1\nOK SWAP needle=1 remove=gold load=navy next=2"
+    expect ask("LOAD 1 navy\nSEW") == "OK\nOK DONE"
+    expect ask("TALLY").starts_with("OK ordered=2 good=2 spoiled=0 left=0 swaps=2\n")
+  })
+}
+
+test "a SPOIL during the last napkin makes the machine look ahead again" with scenarios {
+  with_server(() => {
+    set_up("gold navy", across)
+    expect ask("ORDER 2") == "OK"
+    sew_napkin()
+    expect ask("{design_request(dots("gold navy rose"))}\nSTART\nSEW")
+      == "OK\nOK READY next=1\nOK SWAP needle=1 remove=gold load=rose next=3"
+    expect ask("SPOIL 1\nSTATUS") == "OK\nOK SWAP needle=2 remove=navy load=rose next=3"
+  })
+}
+
+// Sews the job that's under way, making just the swaps that are asked for.
+fn sew_with_swaps() {
+  loop {
+    reply = ask("SEW")
+    ["OK", "SWAP", needle, _, load, _] = reply.words().list() else {
+      expect reply == "OK DONE"
+      return
+    }
+
+    expect ask("LOAD {needle.trim_prefix("needle=")} {load.trim_prefix("load=")}") == "OK"
+  }
+}
+
+test "120 napkins in four colors on three needles take 159 swaps" with scenarios {
+  with_server(() => {
+    set_up("gold navy rose", dots("gold navy rose sage"))
+    expect ask("ORDER 120") == "OK"
+    for _ in 0..120 {
+      expect ask("START").starts_with("OK ")
+      sew_with_swaps()
+    }
+
+    expect ask("TALLY").starts_with("OK ordered=120 good=120 spoiled=0 left=0 swaps=159\n")
+  })
+}
+
 test "an order stops at 2,000 napkins, and is complete if the last was all that it needed"
     with scenarios {
   is_last_good = each(false, true)

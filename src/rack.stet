@@ -69,6 +69,17 @@ pub fn Rack.swap_for(self, color: Color, later: [Color]) -> Swap {
   Swap { needle: best, remove: @spools[best], load: color }
 }
 
+// The swap to make for a block of a design, when that many more napkins of it come after this one.
+pub fn Rack.swap_at(self, colors: [Color], block: Size, napkins_after: Size) -> Swap {
+  require block < colors.size
+
+  rest = colors[block + 1..]
+  if napkins_after == 0 { return @swap_for(colors[block], rest) }
+
+  // A spool that the next napkin doesn't need isn't needed by any after it.
+  @swap_for(colors[block], rest + colors)
+}
+
 spec fn is_second_spool(spools: [Color?], needle: Size) -> Bool {
   needle < spools.size and spools[..needle].has(spools[needle])
 }
@@ -78,8 +89,8 @@ spec fn next_use(later: [Color], color: Color) -> Int { later.find(color) else l
 // The needle that sews a block, and the swap that has to come first.
 pub data Assignment { needle: Size, swap: Swap? }
 
-// Returns an assignment for each block.
-pub fn Rack.assign(self, colors: [Color]) -> List<Assignment> {
+// Returns an assignment for each block of one napkin.
+pub fn Rack.assign(self, colors: [Color], napkins_after: Size = 0) -> List<Assignment> {
   claim result.size == colors.size
 
   var rack = copy self, assignments = List<Assignment>()
@@ -87,7 +98,7 @@ pub fn Rack.assign(self, colors: [Color]) -> List<Assignment> {
     if rack.needle_with(color) is some(needle) {
       assignments.push(Assignment { needle, swap: none })
     } else {
-      swap = rack.swap_for(color, colors[block + 1..])
+      swap = rack.swap_at(colors, block, napkins_after)
       rack.load(swap.needle, color)
       assignments.push(Assignment { needle: swap.needle, swap })
     }

@@ -95,3 +95,39 @@ test "the longest jobs take the fewest swaps too" {
   expect swaps(List.filled(needles, none), colors.map(color => "c{color}")).size
     == fewest_swaps_from_empty(needles, colors)
 }
+
+// Returns the swaps for each napkin in turn.
+fn order_swaps(spools: List<Color?>, colors: [Color], napkins: Size) -> List<Int> {
+  var rack = Rack(spools), counts = List<Int>()
+  for napkins_after in reverse 0..napkins {
+    made = rack.assign(colors, napkins_after).filter_map(assignment => assignment.swap)
+    expect made.size == swaps(rack.spools, colors).size  // Looking ahead costs this napkin nothing.
+    for swap in made { rack.load(swap.needle, swap.load) }
+    counts.push(made.size)
+  }
+
+  counts
+}
+
+test "every small order takes the fewest swaps" {
+  racks: List<List<Color?>> = [[none], ["a", "b"], ["b", "b"], [none, "c", "z"], ["a", "d", "a"]]
+  palette: List<Color> = ["a", "b", "c", "d"]
+  spools = racks[each(0..5)]
+  napkins = each(1, 2, 3)
+  for design in 0..256 {
+    colors = List.filled_by(4, block => palette[(design >> (2 * block)) & 3])
+    whole = List.filled_by(4 * napkins, block => colors[block % 4])
+    expect order_swaps(spools, colors, napkins).sum() == fewest_swaps(spools, whole)
+  }
+}
+
+test "long orders take the fewest swaps too" {
+  needles = each(2, 4, 6)
+  (blocks, napkins) = each((9, 100), (30, 30), (300, 3))
+  var rng = random.new(each(1, 2))
+  design = List.filled_by(blocks, _ => rng.below(7))
+  colors: List<Color> = design.map(color => "c{color}")
+  whole = List.filled_by(blocks * napkins, block => design[block % blocks])
+  expect order_swaps(List.filled(needles, none), colors, napkins).sum()
+    == fewest_swaps_from_empty(needles, whole)
+}

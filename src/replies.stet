@@ -4,10 +4,11 @@ import ./geometry { Point }
 import ./job { Alarm, Job, Stroke, Tally }
 import ./machine { Machine }
 import ./plan { Plan }
-import ./rack { Rack, Swap }
+import ./rack { Swap }
 
-pub fn status(job: Job, rack: Rack) -> Text {
-  match job.state(rack) {
+pub fn status(machine: Machine) -> Text {
+  job = machine.last_job()
+  match machine.state() {
     :ready(_) => "OK READY next={job.next + 1}"
     :needs_swap(swap) => "OK {describe_swap(swap)} next={job.next + 1}"
     :needs_thread(Alarm { needle, noticed_at }) =>
@@ -17,8 +18,8 @@ pub fn status(job: Job, rack: Rack) -> Text {
   }
 }
 
-pub fn plan_listing(plan: Plan, rack: Rack) -> Text {
-  assignments = rack.assign(plan.colors)
+pub fn plan_listing(plan: Plan, machine: Machine) -> Text {
+  assignments = machine.needles().assign(plan.colors, machine.napkins_after())
   swaps = assignments.count(assignment => assignment.swap is not none)
   var out = "OK stitches={plan.drops.size} trims={plan.trims()} swaps={swaps}\n"
   for index, drop in plan.drops {

@@ -118,17 +118,17 @@ fn run(edit machine: Machine, take command: Command, edit connection: Connection
     :plan => {
       plan = machine.plan()
       connection.reserve_memory(plan.drops.size * listing_bytes_per_stitch)
-      return replies.plan_listing(plan, machine.needles())
+      return replies.plan_listing(plan, machine)
     }
     :start => {
       machine.start()
-      return status(machine)
+      return replies.status(machine)
     }
     :sew(count) => {
       sew_in_turns(edit machine, count)
-      return status(machine)
+      return replies.status(machine)
     }
-    :status => return status(machine)
+    :status => return replies.status(machine)
     :report => {
       job = machine.last_job()
       connection.reserve_memory(job.log.size * listing_bytes_per_stitch)
@@ -153,14 +153,12 @@ fn sew_in_turns(edit machine: Machine, count: Size) {
     strokes = min(left, strokes_per_turn)
     machine.sew(strokes)
     left -= strokes
-    if left == 0 or machine.last_job().state(machine.needles()) is not :ready(_) { return }
+    if left == 0 or machine.state() is not :ready(_) { return }
 
     // Even in a shutdown the rest is sewn, so that the reply is never for just part of the count.
     _ = tasks.yield_now()
   }
 }
-
-fn status(machine: Machine) -> Text { replies.status(machine.last_job(), machine.needles()) }
 
 // Reads through END even after a bad line, so that the rest isn't taken for commands.
 fn read_design(edit connection: Connection) -> Design {
