@@ -115,7 +115,7 @@ The seven settings are `HOOP`, `NEEDLES`, `DESIGN`, `PLACE`, `MAX-STITCH`, `MAX-
 
 In an order, each `START` begins the next napkin, numbered from 1, and the other settings may change between napkins. A napkin is good once its job is `DONE`. A canceled one is spoiled, unless the needle never went down, and then the next takes its number. The napkins left are the number ordered, less the good ones. When none is left, `START` and `PLAN` get `ERR complete`, until a `SPOIL` opens the order again. Otherwise `START` gets `ERR limit` once the order has 2,000 napkins. Both come after `resend` and before `hoop`.
 
-To choose the spool that a swap gives up, the machine looks through the rest of this napkin, and then through the order's others that are left, taking them all to have this design.
+To choose the spool that a swap gives up, the machine looks through the rest of this napkin, and then through the order's others that are left, taking them all to have this design. `PLAN` still lists one napkin, and its first line ends with `left=N order-swaps=K`, where K is the number of swaps that the N napkins left would take, from the spools that are on now.
 
 The word after `ERR` is `usage`, `range`, `color`, `empty`, `limit`, `resend`, `complete`, `missing`, `hoop`, `busy` or `threaded`. The server closes the connection after `unknown` (no such command), `line` (over 8,192 bytes) and `full` (no room for another caller), and after 15 idle minutes.
 

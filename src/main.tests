@@ -836,7 +836,9 @@ test "in an order, the spool that's kept is the one that the next napkin needs f
     expect alone.starts_with("OK stitches=3 trims=3 swaps=1\n")
     expect alone.contains("\nSWAP needle=1 remove=gold load=rose\n")
     expect ask("ORDER 2") == "OK"
-    expect ask("PLAN").contains("\nSWAP needle=2 remove=navy load=rose\n")
+    in_order = ask("PLAN")
+    expect in_order.starts_with("OK stitches=3 trims=3 swaps=1 left=2 order-swaps=2\n")
+    expect in_order.contains("\nSWAP needle=2 remove=navy load=rose\n")
     expect ask("START\nSEW") == "OK READY next=1\nOK SWAP needle=2 remove=navy load=rose next=3"
     expect ask("LOAD 2 rose\nSEW") == "OK\nOK DONE"
     expect ask("START\nSEW") == "OK READY next=1\nOK SWAP needle=1 remove=gold load=navy next=2"
@@ -853,6 +855,9 @@ test "a SPOIL during the last napkin makes the machine look ahead again" with sc
     expect ask("{design_request(dots("gold navy rose"))}\nSTART\nSEW")
       == "OK\nOK READY next=1\nOK SWAP needle=1 remove=gold load=rose next=3"
     expect ask("SPOIL 1\nSTATUS") == "OK\nOK SWAP needle=2 remove=navy load=rose next=3"
+
+    // The quote takes the napkin that's under way as a whole one.
+    expect ask("PLAN").starts_with("OK stitches=3 trims=3 swaps=1 left=2 order-swaps=2\n")
   })
 }
 
@@ -873,6 +878,7 @@ test "120 napkins in four colors on three needles take 159 swaps" with scenarios
   with_server(() => {
     set_up("gold navy rose", dots("gold navy rose sage"))
     expect ask("ORDER 120") == "OK"
+    expect ask("PLAN").starts_with("OK stitches=4 trims=4 swaps=1 left=120 order-swaps=159\n")
     for _ in 0..120 {
       expect ask("START").starts_with("OK ")
       sew_with_swaps()

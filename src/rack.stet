@@ -107,6 +107,37 @@ pub fn Rack.assign(self, colors: [Color], napkins_after: Size = 0) -> List<Assig
   assignments
 }
 
+// The number of swaps that this many whole napkins of a design take, starting from these spools.
+//
+// An order can have a million blocks, which is too many to search ahead from as `assign` does. So
+// this numbers the blocks through the whole order, and keeps just the one that each spool is next
+// due at. Spools that aren't due again may be given up in another order, which saves no swap.
+pub fn Rack.count_swaps(self, colors: [Color], napkins: Size) -> Size {
+  // How many blocks it is from each to the next of its color, which may be on the next napkin.
+  twice = colors + colors
+  gaps = List.filled_by(colors.size, block => {
+    1 + (twice[block + 1..].find(colors[block]) else panic("the next napkin has every color"))
+  })
+
+  blocks = colors.size * napkins
+  var due = List.filled_by(@spools.size, needle => match @spools[needle] {
+    some(color) if @needle_with(color) == needle => colors.find(color) else blocks
+    else => blocks  // It's empty, or a second spool.
+  })
+
+  var swaps: Size = 0
+  for block in 0..blocks {
+    needle = due.find(block) else {
+      swaps += 1
+      due.find_max_by(at => at) else panic("a rack has a needle")
+    }
+
+    due[needle] = block + gaps[block % colors.size]
+  }
+
+  swaps
+}
+
 // ## Proofs
 
 spec fn wait_of(spools: [Color?], needle: Size, later: [Color]) -> Int {

@@ -117,7 +117,9 @@ test "every small order takes the fewest swaps" {
   for design in 0..256 {
     colors = List.filled_by(4, block => palette[(design >> (2 * block)) & 3])
     whole = List.filled_by(4 * napkins, block => colors[block % 4])
-    expect order_swaps(spools, colors, napkins).sum() == fewest_swaps(spools, whole)
+    fewest = fewest_swaps(spools, whole)
+    expect order_swaps(spools, colors, napkins).sum() == fewest
+    expect Rack(spools).count_swaps(colors, napkins) == fewest
   }
 }
 
@@ -128,6 +130,21 @@ test "long orders take the fewest swaps too" {
   design = List.filled_by(blocks, _ => rng.below(7))
   colors: List<Color> = design.map(color => "c{color}")
   whole = List.filled_by(blocks * napkins, block => design[block % blocks])
-  expect order_swaps(List.filled(needles, none), colors, napkins).sum()
-    == fewest_swaps_from_empty(needles, whole)
+  fewest = fewest_swaps_from_empty(needles, whole)
+  expect order_swaps(List.filled(needles, none), colors, napkins).sum() == fewest
+  expect Rack(List.filled(needles, none)).count_swaps(colors, napkins) == fewest
+}
+
+test "the quote is the number of swaps that are asked for, whatever is on the needles" (seed: u64) {
+  var rng = random.new(seed)
+  palette = 1 + rng.below(20)
+  spools: List<Color?> = List.filled_by(1 + rng.below(12), _ => if rng.below(5) == 0 {
+    none
+  } else {
+    "c{rng.below(palette + 2)}"
+  })
+
+  colors: List<Color> = List.filled_by(1 + rng.below(40), _ => "c{rng.below(palette)}")
+  napkins = 1 + rng.below(30)
+  expect Rack(spools).count_swaps(colors, napkins) == order_swaps(spools, colors, napkins).sum()
 }

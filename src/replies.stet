@@ -19,9 +19,15 @@ pub fn status(machine: Machine) -> Text {
 }
 
 pub fn plan_listing(plan: Plan, machine: Machine) -> Text {
-  assignments = machine.needles().assign(plan.colors, machine.napkins_after())
+  rack = machine.needles()
+  assignments = rack.assign(plan.colors, machine.napkins_after())
   swaps = assignments.count(assignment => assignment.swap is not none)
-  var out = "OK stitches={plan.drops.size} trims={plan.trims()} swaps={swaps}\n"
+  var out = "OK stitches={plan.drops.size} trims={plan.trims()} swaps={swaps}"
+  if machine.order is some(order) {
+    out.add(" left={order.left()} order-swaps={rack.count_swaps(plan.colors, order.left())}")
+  }
+
+  out.push('\n')
   for index, drop in plan.drops {
     if index > 0 { out.add(link_line(drop.link)) }
     if index == 0 or drop.block != plan.drops[index - 1].block {
