@@ -19,6 +19,7 @@ None.
 
 ## Other rules
 - Each connection's machine is gone when the connection closes. Each has room for the largest job, however small its designs, so a server with 1 GB takes three callers.
+- Once the server has been busy without a pause for about two seconds, a new caller waits until that work is done. Those who are connected are still served.
 - A few megabytes of replies may be unread, which is enough for ten napkins of 10,000 stitches with their reports, but not for fifty.
 - A mistyped command, such as `sew`, ends the connection and loses the job. That also keeps a `START` from running behind a misspelled `HOOP`.
 - The needle has to stay more than 1 mm from the hoop along both axes at once.

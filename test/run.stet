@@ -1,5 +1,5 @@
 // Runs the largest job that the limits allow through the built server, beside a small one, and
-// checks that long jobs don't hold up another caller.
+// then the largest order. It also checks that long jobs don't hold up another caller.
 //
 // The program's path is in PROGRAM, and a free port is in PORT.
 import exec
@@ -52,10 +52,10 @@ fn operate(edit machine: Connection) {
 // There's one more color than there are needles, and each has the longest name.
 fn color(block: Int) -> Text { (block % 65).zero_pad(64) }
 
-fn striped_design(stitches: Int) -> Text {
+fn striped_design(stitches: Int, color_of: fn(Int) -> Text) -> Text {
   var lines = "DESIGN\n"
   for stitch in 0..stitches {
-    if stitch % 500 == 0 { lines.add("COLOR {color(stitch / 500)}\n") }
+    if stitch % 500 == 0 { lines.add("COLOR {color_of(stitch / 500)}\n") }
     lines.add("STITCH {stitch % 500 * 10 - 2500} {stitch / 500 * 5 - 2500}\n")
   }
 
@@ -67,9 +67,9 @@ fn sew_largest_job(port: net.Port) {
   var machine = listener.wrap_outgoing(socket.id(), 60s)
   check(edit machine, "HOOP ROUND 20000", "OK")
   check(edit machine, "NEEDLES {List.filled_by(64, color).join(" ")}", "OK")
-  check(edit machine, striped_design(500_001), "ERR limit there may be 500000 stitches")
+  check(edit machine, striped_design(500_001, color), "ERR limit there may be 500000 stitches")
   check(edit machine, "START", "ERR resend DESIGN")
-  check(edit machine, striped_design(500_000), "OK")
+  check(edit machine, striped_design(500_000, color), "OK")
   check(edit machine, "PLACE 10 -10 33.33", "OK")
   check(edit machine, "PLAN", "OK stitches=500000 trims=1000 swaps=15")
   check_listing(edit machine, "STITCH", 500_000)
@@ -88,6 +88,50 @@ fn sew_largest_job(port: net.Port) {
   // The limit is on the stitches after splitting, too.
   check(edit machine, "SET MAX-STITCH 2", "OK")
   check(edit machine, "START", "ERR limit there may be 500000 stitches")
+}
+
+// Every block has a color of its own, which makes the most swaps and the longest searches.
+fn quote_largest_order(port: net.Port) {
+  socket = net.connect("127.0.0.1", port)
+  var machine = listener.wrap_outgoing(socket.id(), 60s)
+  check(edit machine, "HOOP ROUND 20000", "OK")
+  check(edit machine, "NEEDLES {List.filled_by(64, color).join(" ")}", "OK")
+  check(edit machine, striped_design(500_000, block => block.zero_pad(64)), "OK")
+  check(edit machine, "ORDER 1000", "OK")
+
+  // This takes about 0.2 s, so the limit leaves room for a slow or busy machine.
+  began = Clock.monotonic()
+  check(
+    edit machine,
+    "PLAN",
+    "OK stitches=500000 trims=1000 swaps=936 left=1000 order-swaps=936936",
+  )
+  if Clock.monotonic() - began > 3s { panic("PLAN took too long") }
+  check_listing(edit machine, "SWAP", 936)
+
+  check(edit machine, "START", "OK READY next=1")
+  operate(edit machine)
+  check(edit machine, "TALLY", "OK ordered=1000 good=1 spoiled=0 left=999 swaps=936")
+  check_listing(edit machine, "NAPKIN 1 GOOD sewn=500000 ", 1)
+}
+
+// Spoils every other napkin, so that the last one allowed completes the order.
+fn sew_longest_order(port: net.Port) {
+  socket = net.connect("127.0.0.1", port)
+  var machine = listener.wrap_outgoing(socket.id(), 60s)
+  check(edit machine, "HOOP ROUND 1000", "OK")
+  check(edit machine, "NEEDLES gold", "OK")
+  check(edit machine, "DESIGN\nCOLOR gold\nSTITCH 0 0\nEND", "OK")
+  check(edit machine, "ORDER 1000", "OK")
+  for napkin in 1..=2_000 {
+    check(edit machine, "START", "OK READY next=1")
+    operate(edit machine)
+    if napkin % 2 == 1 { check(edit machine, "SPOIL {napkin}", "OK") }
+  }
+
+  check(edit machine, "START", "ERR complete ")
+  check(edit machine, "TALLY", "OK ordered=1000 good=1000 spoiled=1000 left=0 swaps=0")
+  check_listing(edit machine, "NAPKIN", 2_000)
 }
 
 fn sew_napkins(port: net.Port) {
@@ -159,6 +203,9 @@ fn main() {
 
   _ = tasks.all(() => sew_largest_job(port), () => sew_napkins(port))
   answer_beside_long_jobs(port)
+
+  // These come last, since the listener makes new callers wait once it's been busy for a while.
+  _ = tasks.all(() => quote_largest_order(port), () => sew_longest_order(port))
 
   // On Windows, :term is a kill.
   stopped = exec.stop(server, :term, 10s)
