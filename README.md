@@ -127,8 +127,8 @@ A job may have 500,000 stitches after splitting, 1,000 blocks of color, 64 needl
 These hold for every input. They don't rule out a panic: indexes and arithmetic are checked as the server runs, and a failed check ends that connection.
 
 - **Commands.** A line that's taken means what its words say, including a hoop's shape, sides and corner. `PLACE`'s angle is only tested. A line is only read as `unknown` if its first word isn't a command. A design with a bad line is never taken.
-- **Setup.** A setting changes only what it names, and no other command changes the setup, apart from `LOAD`'s one spool. A job under way has the plan of the hoop, design, placement and limits that are set.
-- **Refusals.** A command that's refused leaves the setup and the job as they were. `ERR unknown` and `ERR line` also close the connection, and the machine goes with it.
+- **Setup.** A setting changes only what it names, and no other command changes the setup, apart from `LOAD`'s one spool and an order's counts. A job under way has the plan of the hoop, design, placement and limits that are set.
+- **Refusals.** A command that's refused leaves the setup, the order and the job as they were. `ERR unknown` and `ERR line` also close the connection, and the machine goes with it.
 - **Sending again.** No job starts on a connection while its latest attempt at any setting is a refused one. A setting has to be sent again from when it's refused until it's taken, and no other line changes that. `PLAN` gets `resend` just when some setting has to be, and so does `START`, unless it gets `busy`. Which settings a refused line counts for, and the names in the reply, are only tested.
 - **The hoop.** Every stitch of a plan, including those that splitting adds, has cloth for 1 mm on each side, and a job sews only its plan's stitches. If a design is refused for the hoop, the place that's named is too close to it, and is that stitch or on the line that's sewn to it.
 - **Position.** A plan has the design's stitches in order, each in its block's color, and within 0.05 mm along each axis of where the placement's sine and cosine put it. There's nothing between two of them but the pieces of a stitch that's too long. Each piece ends within 0.05 mm along each axis of its even share of the placed line, and the last one exactly on the stitch.
@@ -136,6 +136,8 @@ These hold for every input. They don't rule out a panic: indexes and arithmetic 
 - **Breaks.** When the machine stops for a break, every stitch before the one where it will resume is in the cloth, joined to the one before as planned. When it's done, all of them are. The needle that a stop names did miss a stitch, there or in the five before.
 - **Color.** Every stroke in a job's log has the color that the plan gives its stitch. A swap is only asked for when no needle has the next stitch's color, and it loads that color.
 - **The report's counts.** `sewn` is the number of different stitches at which the log has a stroke with thread, `missed` is its strokes with none, and `resewn` is the rest.
+- **An order's napkins.** An order begins with nothing counted. Each napkin that the needle went down on is counted once, when its job ends, with that job's counts. It's good just if the job is done, and then it has every stitch in the cloth. After that only a `SPOIL` of its number changes it, and never back to good. `swaps` is the number of `LOAD`s that were taken.
+- **Completing an order.** An order never has more good napkins than were ordered, or more than 2,000 in all. Unless a setting has to be sent again, `START` and `PLAN` get `complete` just when it has as many as were ordered. That `START` gets `limit` no sooner than it should is only tested.
 
 ## What's only tested
 - That the angle is read as it's written, and that its sine and cosine are right, for every angle that can be given.
@@ -143,10 +145,11 @@ These hold for every input. They don't rule out a panic: indexes and arithmetic 
 - Which settings a refused line counts for, and that `ERR resend` names just those. With generated settings, mistakes and jobs, every other reply is compared with that of a caller who sent no refused setting.
 - That a design which fits isn't refused for its size, and that a stitch isn't split into many more pieces than it needs.
 - That the planned swaps are the fewest, against a search of every choice in small jobs and in some of 1,000 blocks, and that a job with no breaks asks for just those.
+- That a whole order takes the fewest swaps, against the same searches, and as many as `PLAN` quotes. A plain model of generated orders, with breaks, cancels, spoiled napkins and new designs, predicts each swap's needle and the whole `TALLY`.
 - That jobs finish, which strokes a break costs, which of several breaks a stop names, and when `LOAD` is refused. A plain model predicts these, and the whole report, with generated breaks and operator mistakes.
 - That the machine sews with the spools that are on it.
 - The text of every reply, since the proofs stop at the plan, the log and the counts that it's written from.
-- That callers' machines are separate. On the built server (test/run.stet), the largest job, and that other callers are served during a long `SEW`.
+- That callers' machines are separate. On the built server (test/run.stet), the largest job, the largest order's quote and its time, the longest order, and that other callers are served during a long `SEW`.
 
 ## The code
 talk.stet reads commands with protocol.stet, runs them on a machine.stet, and answers with replies.stet. plan.stet turns a design.stet into stitches, with placement.stet, split.stet and hoop.stet. job.stet sews them, with the spools in rack.stet and the breaks in faults.stet. order.stet counts the napkins of the jobs that have ended.

@@ -63,6 +63,9 @@ pub type Job {
   claim if @gap is some(gap) { has_missed(@log, gap.alarm) }
   claim if @alarm is some(alarm) { has_missed(@log, alarm) }
 
+  // A job that has stopped for a break always has stitches to go, so it can't pass for finished.
+  claim if @alarm is not none { @next < @plan.drops.size }
+
 // Whether the alarm's needle had no thread at the stitch where it's noticed, or a few before.
 pub spec fn has_missed(log: [Stroke], alarm: Alarm) -> Bool {
   any stroke in log {
@@ -102,6 +105,8 @@ pub fn Job.state(self, rack: Rack, napkins_after: Size = 0) -> State {
   }
 
   claim if result is :needs_thread(alarm) { has_missed(@log, alarm) }
+
+  claim (result is :done) == not (@is_under_way() or @is_canceled)
 
   // A finished napkin has no gap.
   claim if result is :done {

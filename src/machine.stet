@@ -3,7 +3,7 @@ import ./design { Color, Design }
 import ./faults { Delay }
 import ./hoop { Hoop }
 import ./job { Job, State }
-import ./order { Order }
+import ./order { adds_napkin, good_in, has_room, Napkin, Order }
 import ./placement { Placement }
 import ./plan { follows, JumpLimit, Limits, Plan }
 import ./rack { Rack }
@@ -63,6 +63,38 @@ pub type Machine {
 
   // So a command that has moved a job on can always give its status.
   claim if @job is not none { @rack is not none }
+
+  // No napkin is sewn that the order has no use for.
+  claim if @job is some(job) and job.is_under_way() and @order is some(order) { has_room(order) }
+
+  // Every napkin that's been sewn on is counted once, when its job ends. `set` and `spoil` have
+  // claims of their own.
+  claim every method except [set, spoil] { keeps_count(old self, self) }
+
+// Whether the order's napkins are as they were, apart from that of a job that has just ended. A job
+// can't be replaced before then, or take up again afterward.
+spec fn keeps_count(before: Machine, after: Machine) -> Bool {
+  earlier = before.order else return after.order is none
+  order = after.order else return false
+  if order.ordered != earlier.ordered { return false }
+  if not before.is_busy() {
+    return order.napkins == earlier.napkins
+      and (not after.is_busy() or (after.job is some(fresh) and fresh.log.is_empty()))
+  }
+
+  before.job is some(begun)
+    and after.job is some(job)
+    and begun.log.is_prefix_of(job.log)
+    and if job.is_under_way() {
+      order.napkins == earlier.napkins
+    } else {
+      adds_napkin(earlier.napkins, order.napkins, job)
+    }
+}
+
+spec fn is_complete(order: Order?) -> Bool {
+  order is some(current) and good_in(current.napkins) == current.ordered
+}
 
 pub fn Machine.new() -> Machine { Machine {} }
 
@@ -136,6 +168,7 @@ pub fn Machine.state(self) -> State { @last_job().state(@needles(), @napkins_aft
 
 pub fn Machine.plan(self) -> Plan {
   claim (fails Refusal.resend(_)) == not @to_resend.is_empty()
+  claim (fails Refusal.complete) == (@to_resend.is_empty() and is_complete(@order))
 
   @check_nothing_to_resend()
   if @order is some(order) { order.check_not_complete() }
@@ -152,6 +185,8 @@ pub fn Machine.start(edit self) {
   } else {
     (fails Refusal.resend(_)) == not @to_resend.is_empty()
   }
+
+  claim (fails Refusal.complete) == (@to_resend.is_empty() and is_complete(@order))
 
   claim if succeeds {
     @job is some(job) and job.is_under_way() and job.log.is_empty()
@@ -192,8 +227,24 @@ pub fn Machine.cancel(edit self) {
 
 // `number` counts from 1.
 pub fn Machine.spoil(edit self, number: Int) {
+  claim succeeds == (old @order is some(order) and 1 <= number <= order.napkins.size)
+  claim if succeeds { spoils_napkin(old self, self, number) }
+  claim if fails { identical(self, old self) }
+
   edit order = @order else fail Refusal.missing("ORDER")
   order.spoil(number)
+}
+
+// Whether this napkin is now spoiled, and nothing else has changed.
+pub spec fn spoils_napkin(before: Machine, after: Machine, number: Int) -> Bool {
+  before.order is some(earlier)
+    and after.order is some(order)
+    and earlier.napkins.get(number - 1) is some(napkin)
+    and order.napkins
+      == earlier.napkins.with_item_at(number - 1, Napkin { ..napkin, grade: :spoiled })
+    and order.ordered == earlier.ordered
+    and order.swaps == earlier.swaps
+    and identical(after, Machine { ..before, order: after.order })
 }
 
 // `number` counts from 1.

@@ -4,7 +4,9 @@ import tasks
 import server/listener { Connection }
 import ./design { Design, Draft }
 import ./job { Job }
-import ./machine { keeps_setup_and_job, loads_spool, Machine, SettingName, takes_setting }
+import ./machine {
+  keeps_setup_and_job, loads_spool, Machine, SettingName, spoils_napkin, takes_setting,
+}
 import ./protocol { attempted_settings, Command }
 import ./refusal { Refusal }
 import ./replies
@@ -105,6 +107,15 @@ fn run(edit machine: Machine, take command: Command, edit connection: Connection
         keeps_layout(old machine, machine) and loads_spool(old machine, machine, needle, color)
       else => keeps_layout(old machine, machine) and machine.rack == old machine.rack
     }
+  }
+
+  // An order's swaps are the LOADs that were taken.
+  claim if succeeds and old command is not :set(_) and old machine.order is some(earlier) {
+    machine.order is some(order) and order.swaps == earlier.swaps + Int(old command is :load(..))
+  }
+
+  claim if succeeds and old command is :spoil(napkin) {
+    spoils_napkin(old machine, machine, napkin)
   }
 
   match take command {
