@@ -1,7 +1,7 @@
 # Notes
 
 ## Open questions
-None.
+- What should a `BACKUP` under 6 do when it's too short for a break that's noticed late? With `BACKUP 2` and `BREAK 10 5`, the count alone would resume at 13 and leave stitches 10 to 12 out of a napkin that's counted good. Rule 3 outranks the count, so the machine goes back to 9 there. If the shop wants to practice such gaps, rules 3 and 10 have to change.
 
 ## Rules that must always hold
 1. A design that would put the needle into the hoop is refused before the first stitch.
@@ -16,6 +16,7 @@ None.
 10. Every napkin that's been sewn on in an order is counted exactly once, and one that's counted good has every stitch in the cloth.
 11. An order is complete just when it has as many good napkins as were ordered, and it never has more.
 12. With no breaks, `CANCEL`s, `SPOIL`s, new settings or unplanned `LOAD`s, a whole order takes the fewest swaps possible, and as many as `PLAN` said before it began.
+13. A `BACKUP` that's taken makes no difference to `PLAN`'s listing, or to a job with no breaks.
 
 ## Other rules
 - Each connection's machine is gone when the connection closes. Each has room for the largest job, however small its designs, so a server with 1 GB takes three callers.
@@ -32,9 +33,10 @@ None.
 - A napkin under way is still one of those left, and `PLAN` quotes for it as a whole napkin. The quote is for all that are left, even if the limit of 2,000 napkins would stop them.
 - A canceled napkin is spoiled if the needle went down at all, even with no thread.
 - An order's `swaps` counts a `LOAD` between jobs, and one of the color that's already there. It doesn't count `NEEDLES`.
-- An `ORDER` count that isn't a whole number gets `range`, as `SEW`'s does. A `SPOIL` of a word that isn't a number gets `usage`, as `LOAD`'s and `BREAK`'s do.
+- An `ORDER` or `BACKUP` count that isn't a whole number gets `range`, as `SEW`'s does. A `SPOIL` of a word that isn't a number gets `usage`, as `LOAD`'s and `BREAK`'s do.
 - The machine picks needles from what's loaded as it sews, so after a break or an unplanned `LOAD`, its swaps may differ from `PLAN`'s. Spools stay on from one job to the next.
-- The sensor is up to five stitches late, and the machine isn't told how late. So it always backs up six, even into a color that had no gap, and even if that costs more swaps.
+- The sensor is up to five stitches late. However late it was, the machine backs up the whole `BACKUP` count, which starts at 6, even into a color that had no gap, and even if that costs more swaps.
+- It only backs up further where the count would break rule 3, and then no further than it must. That's to the stitch before the first missed one, since it trims, and the thread between those two has to be sewn. It's to the first missed one itself if that follows a jump or a trim, or was sewn whole on an earlier pass.
 - Until a break is noticed, other needles still sew, and so does a new spool on the broken one. Those stitches are sewn again after backing up.
 - A break can only be asked for at a stitch that's still ahead, and belongs to one job. If the thread is already broken there, it waits for the next pass. If two breaks overlap, the stop names the one that's noticed first, or in a tie the one that broke first.
 - `REPORT` shows missed stitches even before the machine has noticed them. `CANCEL` trims the thread, and leaves whole threads for the next job, even after a break.
