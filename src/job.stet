@@ -5,6 +5,15 @@ import ./plan { Plan }
 import ./rack { Rack, Swap }
 import ./refusal { Refusal }
 
+pub const max_backup = 20
+
+// This covers a break however late it's noticed, and the stitch that the first missed one needs
+// thread from.
+pub const usual_backup = max_delay + 1
+
+// How many stitches the machine goes back from the one where it notices a break.
+pub type Backup = Int where 1 <= it <= max_backup
+
 // `stitch` is a position in the plan's drops, and `color` is the spool that was on the needle. With
 // a broken thread, the needle still goes down but catches nothing.
 pub data Stroke { stitch: Size, needle: Size, color: Color, link: Link, is_caught: Bool }

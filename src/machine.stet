@@ -2,7 +2,7 @@
 import ./design { Color, Design }
 import ./faults { Delay }
 import ./hoop { Hoop }
-import ./job { Job, State }
+import ./job { Backup, Job, State, usual_backup }
 import ./order { adds_napkin, good_in, has_room, Napkin, Order }
 import ./placement { Placement }
 import ./plan { follows, JumpLimit, Limits, Plan }
@@ -18,6 +18,7 @@ pub type Setting =
   | max_stitch(StitchLimit)
   | max_jump(JumpLimit)
   | order(Order?)
+  | backup(Backup)
 
 // Refusals list the settings in this order.
 pub table SettingName | word: Str {
@@ -28,6 +29,7 @@ pub table SettingName | word: Str {
   max_stitch          | "MAX-STITCH"
   max_jump            | "MAX-JUMP"
   order               | "ORDER"
+  backup              | "BACKUP"
 }
 
 table name_of(setting: Setting) -> SettingName {
@@ -38,6 +40,7 @@ table name_of(setting: Setting) -> SettingName {
   :max_stitch(_) => :max_stitch
   :max_jump(_)   => :max_jump
   :order(_)      => :order
+  :backup(_)     => :backup
 }
 
 pub type Machine {
@@ -47,6 +50,7 @@ pub type Machine {
   pub readonly placement: Placement = placement.centered,
   pub readonly limits: Limits = Limits {},
   pub readonly order: Order? = none,
+  pub readonly backup: Backup = usual_backup,
   pub readonly to_resend: Set<SettingName> = Set(),  // those whose latest attempt was refused
   job: Job? = none,  // the job that's under way, or else the last one
 }
@@ -112,6 +116,7 @@ pub spec fn takes_setting(before: Machine, after: Machine, setting: Setting) -> 
     :max_jump(max_jump) =>
       identical(after, Machine { ..rest, limits: Limits { ..limits, max_jump } })
     :order(order) => identical(after, Machine { ..rest, order })
+    :backup(backup) => identical(after, Machine { ..rest, backup })
   }
 }
 
@@ -129,6 +134,7 @@ pub fn Machine.set(edit self, take setting: Setting) {
     :max_stitch(length) => @limits.max_stitch = length
     :max_jump(length) => @limits.max_jump = length
     :order(order) => @order = order
+    :backup(count) => @backup = count
   }
 }
 

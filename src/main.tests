@@ -448,6 +448,7 @@ const bad_settings: List<(Sample, Text)> = [
   (:placement, "PLACE 5 5 361"),
   (:max_stitch, "SET MAX-STITCH 1"),
   (:order, "ORDER 0"),
+  (:backup, "BACKUP 21"),
 ]
 
 const bad_commands: List<Text> = [
@@ -472,6 +473,7 @@ test "a caller whose commands are refused sews the same napkin as one who didn't
     (:max_stitch, "SET MAX-STITCH 9"),
     (:max_jump, "SET MAX-JUMP 9"),
     (:order, "ORDER 9"),
+    (:backup, "BACKUP 9"),
   ]
 
   // Each step has a command that's taken, and those that its state then refuses.
@@ -545,6 +547,7 @@ test "a mistake in any request's arguments gets one refusal, and the machine sta
     (:max_stitch, "SET MAX-STITCH 9"),
     (:max_jump, "SET MAX-JUMP 9"),
     (:order, "ORDER 9"),
+    (:backup, "BACKUP 9"),
   ]
   requests = [
     "PLAN",
@@ -581,7 +584,7 @@ test "a mistake in any request's arguments gets one refusal, and the machine sta
 
 const with_jump = "COLOR navy; STITCH 0 0; STITCH 90 0; JUMP; STITCH 90 20"
 
-// The seven settings, in order, with two requests that are valid for each.
+// The eight settings, in order, with two requests that are valid for each.
 table Sample | word: Str    | first: Str                | second: Str {
   hoop       | "HOOP"       | "HOOP ROUND 1000"         | "HOOP RECT 400 400"
   needles    | "NEEDLES"    | "NEEDLES gold navy"       | "NEEDLES navy"
@@ -590,6 +593,7 @@ table Sample | word: Str    | first: Str                | second: Str {
   max_stitch | "MAX-STITCH" | "SET MAX-STITCH 70"       | "SET MAX-STITCH 20"
   max_jump   | "MAX-JUMP"   | "SET MAX-JUMP 30"         | "SET MAX-JUMP 5"
   order      | "ORDER"      | "ORDER NONE"              | "ORDER 2"
+  backup     | "BACKUP"     | "BACKUP 6"                | "BACKUP 1"
 }
 
 // The clumsy caller sends every request, and the careful one leaves out the settings that are
@@ -909,6 +913,28 @@ test "an order stops at 2,000 napkins, and is complete if the last was all that 
     }
 
     expect ask("TALLY").lines().size == 2_002
+  })
+}
+
+// Stitches 10 apart along the x axis, from the `first` to the `last`.
+fn row(first: Int, last: Int) -> Text {
+  List.filled_by(last - first + 1, i => "STITCH {(first + i - 1) * 10} 0").join(";")
+}
+
+const gold_row = "COLOR gold; {row(1, 30)}"
+
+test "a refused BACKUP has to be sent again, and is named last" with scenarios {
+  with_server(() => {
+    set_up("gold", gold_row)
+    for command in ["BACKUP 0", "BACKUP 21", "BACKUP 2.5", "BACKUP x"] {
+      expect ask(command) == "ERR range the count must be a whole number from 1 to 20"
+    }
+
+    expect ask("ORDER 0").starts_with("ERR range ")
+    for command in ["BACKUP", "BACKUP 3 4"] { expect ask(command) == "ERR usage BACKUP count" }
+    expect ask("START") == "ERR resend ORDER BACKUP"
+    expect ask("ORDER NONE\nPLAN") == "OK\nERR resend BACKUP"
+    expect ask("BACKUP 4\nPLAN").starts_with("OK\nOK stitches=30 trims=1 swaps=0\n")
   })
 }
 

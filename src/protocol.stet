@@ -3,6 +3,7 @@ import ./design { Color, Instruction }
 import ./faults { Delay }
 import ./geometry { Offset, Reach }
 import ./hoop { Hoop, Oval, Rectangle, Span }
+import ./job { Backup, max_backup }
 import ./machine { Setting, SettingName }
 import ./order { max_ordered, Order }
 import ./placement { Degrees, Hundredths, Placement }
@@ -41,6 +42,7 @@ pub fn parse_command(line: [u8]) -> Command {
     "PLACE" => :set(:placement(parse_placement(arguments)))
     "SET" => :set(parse_limit(arguments))
     "ORDER" => :set(:order(parse_order(arguments)))
+    "BACKUP" => :set(:backup(parse_backup(arguments)))
     "PLAN" => alone(verb, arguments, :plan)
     "START" => alone(verb, arguments, :start)
     "SEW" => parse_sew(arguments)
@@ -70,6 +72,7 @@ pub fn attempted_settings(line: [u8]) -> List<SettingName> {
     ["SET", "MAX-JUMP", ..] => [:max_jump]
     ["SET", ..] => [:max_stitch, :max_jump]
     ["ORDER", ..] => [:order]
+    ["BACKUP", ..] => [:backup]
     else => []
   }
 }
@@ -149,6 +152,11 @@ fn parse_order(arguments: [[u8]]) -> Order? {
   }
 }
 
+fn parse_backup(arguments: [[u8]]) -> Backup {
+  [count] = arguments else fail Refusal.usage("BACKUP count")
+  parse_number(count, "the count", 1, max_backup)
+}
+
 fn parse_sew(arguments: [[u8]]) -> Command {
   match arguments {
     [] => :sew(design.max_stitches)
@@ -208,7 +216,7 @@ fn parse_number(word: [u8], what: Str, low: Int, high: Int) -> Int {
 spec fn begins_with_verb(words: [[u8]]) -> Bool {
   [verb, ..] = words else return false
   verb is "HOOP" | "NEEDLES" | "DESIGN" | "PLACE" | "SET" | "PLAN" | "START" | "SEW" | "LOAD"
-    | "BREAK" | "RETHREAD" | "CANCEL" | "STATUS" | "REPORT" | "ORDER" | "SPOIL" | "TALLY"
+    | "BREAK" | "RETHREAD" | "CANCEL" | "STATUS" | "REPORT" | "ORDER" | "SPOIL" | "TALLY" | "BACKUP"
 }
 
 spec fn spells_command(words: [[u8]], command: Command) -> Bool {
@@ -248,6 +256,7 @@ spec fn spells_setting(words: [[u8]], setting: Setting) -> Bool {
     :max_jump(length) => words is ["SET", "MAX-JUMP", word] and spells_number(word, length)
     :order(none) => words is ["ORDER", "NONE"]
     :order(some(order)) => words is ["ORDER", word] and spells_order(word, order)
+    :backup(count) => words is ["BACKUP", word] and spells_number(word, count)
   }
 }
 

@@ -19,6 +19,7 @@ test "a number is taken at each end of its range, and refused past it" {
     ("SET MAX-STITCH #", 2, 100_000),
     ("SET MAX-JUMP #", 0, 100_000),
     ("ORDER #", 1, 1_000),
+    ("BACKUP #", 1, 20),
     ("SEW #", 1, 500_000),
     ("BREAK 1 #", 0, 5),
   ]
@@ -45,6 +46,7 @@ test attempted_settings {
   "SET  MAX-JUMP 5 MAX-STITCH" => [:max_jump]
   "SET MAX-JUMP5"              => [:max_stitch, :max_jump]
   "ORDER"                      => [:order]
+  "BACKUP"                     => [:backup]
   "START HOOP"                 => []
 }
 

@@ -156,6 +156,7 @@ spec fn keeps_layout(before: Machine, after: Machine) -> Bool {
     and after.design == before.design
     and after.placement == before.placement
     and after.limits == before.limits
+    and after.backup == before.backup
 }
 
 fn sew_in_turns(edit machine: Machine, count: Size) {
