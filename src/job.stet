@@ -29,10 +29,12 @@ pub type State = ready(needle: Size) | needs_swap(Swap) | needs_thread(Alarm) | 
 
 pub type Job {
   pub readonly plan: Plan,
+  pub readonly backup: Backup,
   pub readonly log: List<Stroke> = [],
   pub readonly next: Size = 0,  // the stitch that the needle makes next
   pub readonly is_canceled: Bool = false,
   pub readonly breaks: Size = 0,
+  is_joined: List<Bool>,  // for each stitch, whether thread has been sewn to it from the one before
   faults: Faults = Faults(),
   gap: Gap? = none,
   alarm: Alarm? = none,
@@ -100,7 +102,10 @@ spec fn ends_with_caught(log: [Stroke], count: Int, stitch: Int) -> Bool {
   0 < count <= log.size and log[count - 1].stitch == stitch and log[count - 1].is_caught
 }
 
-pub fn Job.new(take plan: Plan) -> Job { Job { plan } }
+pub fn Job.new(take plan: Plan, backup: Backup) -> Job {
+  is_joined = List.filled(plan.drops.size, false)
+  Job { plan, backup, is_joined }
+}
 
 pub fn Job.is_under_way(self) -> Bool { not @is_canceled and @next < @plan.drops.size }
 
@@ -184,10 +189,12 @@ fn Job.make_stroke(edit self, needle: Size, color: Color) {
     is_caught = false
   }
 
+  if is_caught and link is :sew and @log.last()?.is_caught == true { @is_joined[stitch] = true }
   @log.push(Stroke { stitch, needle, color, link, is_caught })
-  if @gap?.alarm is some(alarm) and alarm.noticed_at == stitch {
-    @alarm = alarm
-    @next = back_up_from(stitch)
+  if @gap is some(gap) and gap.alarm.noticed_at == stitch {
+    first = gap.first_missed
+    @next = back_up(gap, @backup, @plan.drops[first].link is :sew and not @is_joined[first])
+    @alarm = gap.alarm
     @gap = none
   } else {
     @next += 1
@@ -210,9 +217,12 @@ fn widen(take gap: Gap?, stitch: Size, alarm: Alarm) -> Gap {
   }
 }
 
-// The machine can't tell how late its sensor was, so it assumes the worst. It goes back one stitch
-// more, since the first missed stitch needs thread from the one before it.
-fn back_up_from(noticed_at: Size) -> Size { max(noticed_at - max_delay - 1, 0) }
+// Goes back by the count, or further if that wouldn't cover the gap. The thread is trimmed first,
+// so if the first missed stitch needs thread from the one before it, the gap begins with that one.
+fn back_up(gap: Gap, count: Backup, needs_joining: Bool) -> Size {
+  start_of_gap = if needs_joining { gap.first_missed - 1 } else { gap.first_missed }
+  max(min(gap.alarm.noticed_at - count, start_of_gap), 0)
+}
 
 // `number` counts from 1.
 pub fn Job.add_break(edit self, number: Int, delay: Delay) {

@@ -203,7 +203,7 @@ pub fn Machine.start(edit self) {
   if @order is some(order) { order.check_room() }
   plan = @plan()
   if @rack is none { fail Refusal.missing("NEEDLES") }
-  @job = Job(plan)
+  @job = Job(plan, @backup)
 }
 
 pub fn Machine.sew(edit self, count: Size) {

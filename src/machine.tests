@@ -21,6 +21,7 @@ data Model {
   shades: List<Shade>,
   links: List<Link>,
   spools: List<Shade?>,
+  backup: Int? = none,  // This is none if the caller never sends BACKUP.
   next: Int = 1,
   breaks: List<(Int, Delay)> = [],
   broken: Set<Int> = Set(),
@@ -29,8 +30,10 @@ data Model {
   break_count: Int = 0,
   strokes: List<Text> = [],
   caught: List<Int> = [],
-  is_cut: Bool = true,  // whether the thread has been trimmed since the last stroke
-  thread: Text = "",    // the last NEEDLE line
+  missed: List<Int> = [],    // since the last stop
+  joined: Set<Int> = Set(),  // the stitches that have thread sewn to them from the one before
+  is_cut: Bool = true,       // whether the thread has been trimmed since the last stroke
+  thread: Text = "",         // the last NEEDLE line
   listing: Text = "",
 }
 
@@ -47,7 +50,12 @@ fn Model.sew_one(edit self) {
 
   verb = if @broken.has(needle) { "MISSED" } else { "STITCH" }
   @strokes.push("{needle + 1} {shade.name} {verb} {stitch} {stitch} 0")
-  if not @broken.has(needle) { @caught.push(stitch) }
+  if @broken.has(needle) {
+    @missed.push(stitch)
+  } else {
+    @caught.push(stitch)
+    if not @is_cut and not @missed.has(stitch - 1) { @joined.add(stitch) }
+  }
 
   thread = "NEEDLE {needle + 1} {shade.name}\n"
   if not @is_cut and @links[stitch - 1] is :jump { @listing.add("JUMP\n") }
@@ -57,12 +65,23 @@ fn Model.sew_one(edit self) {
 
   @next += 1
   if @sensors.first_where(((_, due)) => due == stitch) is some((broken, _)) {
-    @next = max(stitch - 6, 1)
+    @next = max(stitch - (@backup else 6), 1)
+    if @backup is not none {
+      while @would_leave_gap() { @next -= 1 }
+    }
+
+    @missed = []
     @stop = "OK BREAK needle={broken + 1} noticed={stitch} next={@next}"
   }
 
   @is_cut = @stop is not none or @shades.get(stitch) != shade or @links[stitch] is :trim
   if @is_cut { @listing.add("TRIM\n") }
+}
+
+// Whether resuming at `next` would skip a missed stitch, or the thread that's sewn to that one.
+fn Model.would_leave_gap(self) -> Bool {
+  is_sewn_to = @shades.get(@next - 2) == @shades[@next - 1] and @links[@next - 1] is :sew
+  @missed.any(stitch => stitch < @next) or (is_sewn_to and not @joined.has(@next))
 }
 
 fn Model.report(self) -> Text {
@@ -132,6 +151,7 @@ fn start_job(model: Model) -> Machine {
   machine.set(:hoop(square_hoop))
   machine.set(:needles(Rack(List.filled(model.spools.size, none))))
   machine.set(:design(design_of(lines.join(";"))))
+  if model.backup is some(count) { machine.set(:backup(count)) }
   machine.start()
   machine
 }
@@ -187,9 +207,24 @@ test "a job agrees with the model, and leaves no gap" (
   needles: Few,
   steps: List<Step>,
 ) {
+  expect_same_job(blocks, needles, none, steps)
+}
+
+// The short counts are drawn more often, since only they can fall short of a break.
+test "a job with any BACKUP agrees with the model, and leaves no gap" (
+  blocks: Blocks,
+  needles: Few,
+  short: Few,
+  backup: Backup?,
+  steps: List<Step>,
+) {
+  expect_same_job(blocks, needles, backup else short, steps)
+}
+
+fn expect_same_job(blocks: Blocks, needles: Few, backup: Backup?, steps: [Step]) {
   shades = blocks.flat_map(((_, shade, length)) => List.filled(length, shade))
   links = blocks.flat_map(((link, _, length)) => [link] + List.filled(length - 1, Link.sew))
-  var model = Model { shades, links, spools: List.filled(needles, none) }
+  var model = Model { shades, links, spools: List.filled(needles, none), backup }
   var machine = start_job(model)
   for step in steps {
     take_step(edit machine, edit model, step)
@@ -205,11 +240,13 @@ type Shades = List<Shade> where 1 <= it.size <= 30
 test "a job with no breaks asks for the swaps that PLAN listed, and sews that listing" (
   shades: Shades,
   needles: Few,
+  backup: Backup?,
 ) {
   var machine = start_job(Model {
     shades,
     links: List.filled_by(shades.size, i => Link.all[i % 3]),
     spools: List.filled(needles, none),
+    backup,
   })
 
   listing = replies.plan_listing(machine.plan(), machine).lines()[1..]
@@ -230,9 +267,16 @@ test "a job with no breaks asks for the swaps that PLAN listed, and sews that li
 test "every pair of breaks in a short job is covered" {
   shades: List<Shade> = [:red, :red, :red, :red, :red, :red, :red, :blue, :blue, :gold, :red, :red]
   needles = each(1, 2, 3)
+  backup: Backup? = each(none, some(1), some(3))
   for first in 0..12 * 6 {
     for second in 0..12 * 6 {
-      var model = Model { shades, links: List.filled(12, :sew), spools: List.filled(needles, none) }
+      var model = Model {
+        shades,
+        links: List.filled(12, :sew),
+        spools: List.filled(needles, none),
+        backup,
+      }
+
       var machine = start_job(model)
       for choice in [first, second] {
         take_step(edit machine, edit model, :break_ahead(choice / 6 + 1, choice % 6))

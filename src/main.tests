@@ -923,6 +923,15 @@ fn row(first: Int, last: Int) -> Text {
 
 const gold_row = "COLOR gold; {row(1, 30)}"
 
+// The replies to a START and a BREAK.
+const begun = "OK READY next=1\nOK"
+
+// Returns the job's report.
+fn finish_after_break() -> Text {
+  expect ask("RETHREAD\nSEW") == "OK\nOK DONE"
+  ask("REPORT")
+}
+
 test "a refused BACKUP has to be sent again, and is named last" with scenarios {
   with_server(() => {
     set_up("gold", gold_row)
@@ -935,6 +944,110 @@ test "a refused BACKUP has to be sent again, and is named last" with scenarios {
     expect ask("START") == "ERR resend ORDER BACKUP"
     expect ask("ORDER NONE\nPLAN") == "OK\nERR resend BACKUP"
     expect ask("BACKUP 4\nPLAN").starts_with("OK\nOK stitches=30 trims=1 swaps=0\n")
+  })
+}
+
+test "the machine backs up six stitches, or the count that's set" with scenarios {
+  with_server(() => {
+    set_up("gold", gold_row)
+    expect ask("START\nBREAK 10 1\nSEW") == "{begun}\nOK BREAK needle=1 noticed=11 next=5"
+    expect ask("CANCEL\nBACKUP 3") == "OK\nOK"
+    expect ask("START\nBREAK 10 1\nSEW") == "{begun}\nOK BREAK needle=1 noticed=11 next=8"
+    report = finish_after_break()
+    expect report.starts_with("OK stitches=30 sewn=30 resewn=2 missed=2 breaks=1\n")
+    expect report.contains("\nMISSED 11 100 0\nTRIM\nSTITCH 8 70 0\n")
+
+    set_up("gold", gold_row, "other")
+    expect ask("START\nBREAK 10 1\nSEW", "other").ends_with(" noticed=11 next=5")
+  })
+}
+
+test "BACKUP needs no setup, and never goes back past the first stitch" with scenarios {
+  with_server(() => {
+    expect ask("BACKUP 20") == "OK"
+    set_up("gold", gold_row)
+    expect ask("START\nBREAK 4 2\nBREAK 25 5") == "{begun}\nOK"
+    expect ask("SEW") == "OK BREAK needle=1 noticed=6 next=1"
+    expect ask("RETHREAD\nSEW") == "OK\nOK BREAK needle=1 noticed=30 next=10"
+    expect finish_after_break().starts_with("OK stitches=30 sewn=30 resewn=18 missed=9 breaks=2\n")
+  })
+}
+
+test "a short BACKUP stays out of the color before, and saves its swaps" with scenarios {
+  with_server(() => {
+    set_up("gold", "COLOR gold; {row(1, 10)}; COLOR navy; {row(11, 30)}")
+    expect ask("BACKUP 2\nSTART\nBREAK 13 1") == "OK\n{begun}"
+    expect ask("SEW") == "OK SWAP needle=1 remove=gold load=navy next=11"
+    expect ask("LOAD 1 navy\nSEW") == "OK\nOK BREAK needle=1 noticed=14 next=12"
+    expect finish_after_break().starts_with("OK stitches=30 sewn=30 resewn=1 missed=2 breaks=1\n")
+  })
+}
+
+test "a BACKUP that's refused as busy leaves the job's count alone" with scenarios {
+  with_server(() => {
+    set_up("gold", gold_row)
+    expect ask("BACKUP 4\nSTART") == "OK\nOK READY next=1"
+    expect ask("BACKUP 10").starts_with("ERR busy ")
+    expect ask("BREAK 20 2\nSEW") == "OK\nOK BREAK needle=1 noticed=22 next=18"
+    expect ask("RETHREAD\nSEW\nSTART") == "OK\nOK DONE\nERR resend BACKUP"
+    expect ask("BACKUP 10\nSTART\nBREAK 20\nSEW")
+      == "OK\n{begun}\nOK BREAK needle=1 noticed=23 next=13"
+  })
+}
+
+test "a BACKUP holds for every later job, in an order or not" with scenarios {
+  with_server(() => {
+    set_up("gold", gold_row)
+    expect ask("BACKUP 1\nORDER 2") == "OK\nOK"
+    sew_napkin()
+    expect ask("START\nBREAK 30 0\nSEW") == "{begun}\nOK BREAK needle=1 noticed=30 next=29"
+    expect ask("RETHREAD\nSEW") == "OK\nOK DONE"
+    expect ask("TALLY") == """
+      OK ordered=2 good=2 spoiled=0 left=0 swaps=0
+      NAPKIN 1 GOOD sewn=30 {clean}
+      NAPKIN 2 GOOD sewn=30 resewn=1 missed=1 breaks=1
+      END
+      """
+    expect ask("ORDER NONE\nSTART\nBREAK 30 0\nSEW").ends_with(" noticed=30 next=29")
+  })
+}
+
+test "a BACKUP that's too short for a break goes just far enough to leave no gap" with scenarios {
+  // Each has what comes before stitch 10, the break's delay, and where sewing resumes.
+  cases = [
+    ("", 1, 9),
+    ("", 2, 9),
+    ("", 5, 9),
+    ("JUMP", 1, 9),
+    ("JUMP", 2, 10),
+    ("JUMP", 5, 10),
+    ("TRIM", 2, 10),
+    ("COLOR navy", 2, 10),
+    ("COLOR navy", 5, 10),
+  ]
+  with_server(() => {
+    expect ask("BACKUP 2") == "OK"
+    for (between, delay, next) in cases {
+      set_up("gold navy", "COLOR gold; {row(1, 9)}; {between}; {row(10, 30)}")
+      expect ask("START\nBREAK 10 {delay}\nSEW").ends_with(" noticed={10 + delay} next={next}")
+      counts = "sewn=30 resewn={10 - next} missed={delay + 1} breaks=1"
+      expect finish_after_break().starts_with("OK stitches=30 {counts}\n")
+    }
+
+    // Stitch 9 is already whole when the second break misses it, so the count is enough.
+    set_up("gold", gold_row)
+    expect ask("START\nBREAK 10 0\nSEW").ends_with(" noticed=10 next=8")
+    expect ask("RETHREAD\nBREAK 9 2\nSEW").ends_with(" noticed=11 next=9")
+  })
+}
+
+test "BACKUP makes no difference to PLAN, or to a job with no breaks" with scenarios {
+  job = "NEEDLES gold navy\nORDER 2\nPLAN\nSTART\nSEW\nLOAD 2 rose\nSEW\nREPORT\nTALLY"
+  with_server(() => {
+    set_up("gold navy", three_colors)
+    usual = ask(job)
+    expect usual.contains("\nNAPKIN 1 GOOD ")
+    for count in 1..=20 { expect ask("BACKUP {count}\n{job}") == "OK\n{usual}" }
   })
 }
 

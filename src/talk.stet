@@ -26,7 +26,7 @@ pub const options: listener.Options = listener.Options {
 
 pub fn handle_connection(edit connection: Connection) {
   // No job starts while the caller's latest attempt at any setting is a refused one.
-  claim before Job.new(_) {
+  claim before Job.new(_, _) {
     every name: SettingName { is_settled(name) }
   }
 
