@@ -21,7 +21,7 @@ pub const options: listener.Options = listener.Options {
   read_timeout: 60s,
   shutdown_timeout: 4s,
   files_per_connection: 0,
-  memory_per_connection: 160 << 20,  // The largest job and its report were measured at 140 MB.
+  memory_per_connection: 160 << 20,  // The largest job and its report were measured at 150 MB.
 }
 
 pub fn handle_connection(edit connection: Connection) {

@@ -85,6 +85,16 @@ fn sew_largest_job(port: net.Port) {
   )
   check_listing(edit machine, "MISSED", 60_000)
 
+  // The shortest count has to be stretched at every break, and the longest makes the longest log.
+  for (backup, resewn) in [(1, 10_000), (20, 150_000)] {
+    check(edit machine, "BACKUP {backup}", "OK")
+    check(edit machine, "START", "OK ")
+    for index in 0..10_000 { check(edit machine, "BREAK {index * 50 + 25} 5", "OK") }
+    operate(edit machine)
+    check(edit machine, "REPORT", "OK stitches=500000 sewn=500000 resewn={resewn} missed=60000 ")
+    check_listing(edit machine, "STITCH", 500_000 + resewn)
+  }
+
   // The limit is on the stitches after splitting, too.
   check(edit machine, "SET MAX-STITCH 2", "OK")
   check(edit machine, "START", "ERR limit there may be 500000 stitches")
