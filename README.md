@@ -96,6 +96,7 @@ A command is a line of words. The reply is `OK …`, or `ERR word explanation`, 
 | `SET MAX-STITCH length` | Longer stitches are split evenly. It starts at 70. |
 | `SET MAX-JUMP length` | Longer jumps are trimmed, as is every color change. It starts at 30. |
 | `ORDER count`, `ORDER NONE` | Begins an order for 1 to 1,000 good napkins, or goes back to having none. It replaces the last order and its counts. |
+| `BACKUP count` | How many stitches the machine backs up after a break, from 1 to 20. It starts at 6. |
 | `PLAN` | Lists what `START` would sew, through a line `END`. |
 
 | Sewing | |
@@ -104,14 +105,16 @@ A command is a line of words. The reply is `OK …`, or `ERR word explanation`, 
 | `SEW [count]` | Sews that many stitches, or until the job ends or needs the operator. |
 | `STATUS` | Gives the job's state, as `START` and `SEW` do: `READY`, `SWAP`, `BREAK`, `DONE` or `CANCELED`. `next` is the stitch that it sews next. |
 | `LOAD needle color` | Changes a spool. In a job, that's only possible where the thread is trimmed. |
-| `BREAK stitch [delay]` | Makes the thread break once, so that this stitch of the plan is the first one missed. The machine notices `delay` stitches later (0 to 5, or 3 if it's left out), or at the last stitch. It then trims, backs up six stitches and stops. |
+| `BREAK stitch [delay]` | Makes the thread break once, so that this stitch of the plan is the first one missed. The machine notices `delay` stitches later (0 to 5, or 3 if it's left out), or at the last stitch. It then trims, backs up and stops. |
 | `RETHREAD` | Mends every broken thread after that stop. |
 | `CANCEL` | Abandons the job. |
 | `REPORT` | Lists every stroke of the latest job so far, through a line `END`. `sewn` counts the different stitches in the cloth, `resewn` the repeats, and `missed` the strokes with no thread. |
 | `SPOIL napkin` | Marks one of the order's napkins as spoiled, at any time after its job has ended. |
 | `TALLY` | Gives the order's counts, and then each napkin's as in its `REPORT`, through a line `END`. A napkin is `GOOD`, `SPOILED` or `SEWING`. `swaps` counts every `LOAD` taken since the `ORDER`. |
 
-The seven settings are `HOOP`, `NEEDLES`, `DESIGN`, `PLACE`, `MAX-STITCH`, `MAX-JUMP` and `ORDER`. One that's refused for any reason, even `busy`, has to be sent again, and only that same setting being taken, with any value, clears that. A refused `SET` counts for the limit that its second word names, or for both if it names neither. Until then, `START` and `PLAN` answer `ERR resend` and the names of all such settings in that order, as in `ERR resend NEEDLES PLACE`. That comes before `missing` and `hoop`, but after `usage` and `START`'s `busy`. A job under way carries on.
+The machine backs up `BACKUP` stitches from the one where it notices a break, but never past stitch 1. A count under 6 can be too short for a break that's noticed late, and then it goes just far enough to leave no gap. With `BACKUP 2` and `BREAK 10 5`, it notices at 15 and resumes at 9, or at 10 if no thread has to be sewn from 9 to 10.
+
+The eight settings are `HOOP`, `NEEDLES`, `DESIGN`, `PLACE`, `MAX-STITCH`, `MAX-JUMP`, `ORDER` and `BACKUP`. One that's refused for any reason, even `busy`, has to be sent again, and only that same setting being taken, with any value, clears that. A refused `SET` counts for the limit that its second word names, or for both if it names neither. Until then, `START` and `PLAN` answer `ERR resend` and the names of all such settings in that order, as in `ERR resend NEEDLES PLACE`. That comes before `missing` and `hoop`, but after `usage` and `START`'s `busy`. A job under way carries on.
 
 In an order, each `START` begins the next napkin, numbered from 1, and the other settings may change between napkins. A napkin is good once its job is `DONE`. A canceled one is spoiled, unless the needle never went down, and then the next takes its number. The napkins left are the number ordered, less the good ones. When none is left, `START` and `PLAN` get `ERR complete`, until a `SPOIL` opens the order again. Otherwise `START` gets `ERR limit` once the order has 2,000 napkins. Both come after `resend` and before `hoop`.
 
@@ -127,13 +130,13 @@ A job may have 500,000 stitches after splitting, 1,000 blocks of color, 64 needl
 These hold for every input. They don't rule out a panic: indexes and arithmetic are checked as the server runs, and a failed check ends that connection.
 
 - **Commands.** A line that's taken means what its words say, including a hoop's shape, sides and corner. `PLACE`'s angle is only tested. A line is only read as `unknown` if its first word isn't a command. A design with a bad line is never taken.
-- **Setup.** A setting changes only what it names, and no other command changes the setup, apart from `LOAD`'s one spool and an order's counts. A job under way has the plan of the hoop, design, placement and limits that are set.
+- **Setup.** A setting changes only what it names, and no other command changes the setup, apart from `LOAD`'s one spool and an order's counts. A job under way has the plan of the hoop, design, placement and limits that are set, and the `BACKUP` count that's set.
 - **Refusals.** A command that's refused leaves the setup, the order and the job as they were. `ERR unknown` and `ERR line` also close the connection, and the machine goes with it.
 - **Sending again.** No job starts on a connection while its latest attempt at any setting is a refused one. A setting has to be sent again from when it's refused until it's taken, and no other line changes that. `PLAN` gets `resend` just when some setting has to be, and so does `START`, unless it gets `busy`. Which settings a refused line counts for, and the names in the reply, are only tested.
 - **The hoop.** Every stitch of a plan, including those that splitting adds, has cloth for 1 mm on each side, and a job sews only its plan's stitches. If a design is refused for the hoop, the place that's named is too close to it, and is that stitch or on the line that's sewn to it.
 - **Position.** A plan has the design's stitches in order, each in its block's color, and within 0.05 mm along each axis of where the placement's sine and cosine put it. There's nothing between two of them but the pieces of a stitch that's too long. Each piece ends within 0.05 mm along each axis of its even share of the placed line, and the last one exactly on the stitch.
-- **Thread.** No planned stitch is over `MAX-STITCH`. A design's own `JUMP` or `TRIM` is never sewn across. A plan trims at each `TRIM`, color change and jump over `MAX-JUMP`, and nowhere else between two stitches. A job's log has those same jumps and trims, and a trim wherever it backed up.
-- **Breaks.** When the machine stops for a break, every stitch before the one where it will resume is in the cloth, joined to the one before as planned. When it's done, all of them are. The needle that a stop names did miss a stitch, there or in the five before.
+- **Thread.** No planned stitch is over `MAX-STITCH`. A design's own `JUMP` or `TRIM` is never sewn across. A plan trims at each `TRIM`, color change and jump over `MAX-JUMP`, and nowhere else between two stitches. A job's log has those same jumps and trims, except that it has a trim wherever it backed up.
+- **Breaks.** When the machine stops for a break, every stitch before the one where it will resume is in the cloth, joined to the one before as planned, except that backing up to a jump trims it. When it's done, all of them are. Whatever the `BACKUP`, it resumes at or before the first missed stitch. It goes back by just that count, or to stitch 1, unless that would skip a missed stitch or the thread that's sewn to one, and then no further than it must. The needle that a stop names did miss a stitch, there or in the five before.
 - **Color.** Every stroke in a job's log has the color that the plan gives its stitch. A swap is only asked for when no needle has the next stitch's color, and it loads that color.
 - **The report's counts.** `sewn` is the number of different stitches at which the log has a stroke with thread, `missed` is its strokes with none, and `resewn` is the rest.
 - **An order's napkins.** An order begins with nothing counted. Each napkin that the needle went down on is counted once, when its job ends, with that job's counts. It's good just if the job is done, and then it has every stitch in the cloth. After that only a `SPOIL` of its number changes it, and never back to good. `swaps` is the number of `LOAD`s that were taken.
@@ -146,10 +149,11 @@ These hold for every input. They don't rule out a panic: indexes and arithmetic 
 - That a design which fits isn't refused for its size, and that a stitch isn't split into many more pieces than it needs.
 - That the planned swaps are the fewest, against a search of every choice in small jobs and in some of 1,000 blocks, and that a job with no breaks asks for just those.
 - That a whole order takes the fewest swaps, against the same searches, and as many as `PLAN` quotes. A plain model of generated orders, with breaks, cancels, spoiled napkins and new designs, predicts each swap's needle and the whole `TALLY`.
-- That jobs finish, which strokes a break costs, which of several breaks a stop names, and when `LOAD` is refused. A plain model predicts these, and the whole report, with generated breaks and operator mistakes.
+- That jobs finish, which strokes a break costs, which of several breaks a stop names, and when `LOAD` is refused. A plain model predicts these, and the whole report, with generated breaks, `BACKUP` counts and operator mistakes.
+- That `BACKUP` starts at 6, and makes no difference to `PLAN`'s listing or to a job with no breaks.
 - That the machine sews with the spools that are on it.
 - The text of every reply, since the proofs stop at the plan, the log and the counts that it's written from.
-- That callers' machines are separate. On the built server (test/run.stet), the largest job, the largest order's quote and its time, the longest order, and that other callers are served during a long `SEW`.
+- That callers' machines are separate. On the built server (test/run.stet), the largest job with `BACKUP` 1, 6 and 20, the largest order's quote and its time, the longest order, and that other callers are served during a long `SEW`.
 
 ## The code
 talk.stet reads commands with protocol.stet, runs them on a machine.stet, and answers with replies.stet. plan.stet turns a design.stet into stitches, with placement.stet, split.stet and hoop.stet. job.stet sews them, with the spools in rack.stet and the breaks in faults.stet. order.stet counts the napkins of the jobs that have ended.

@@ -65,9 +65,33 @@ pub type Job {
       and @alarm is none
   }
 
-  // The next stitch continues the thread, unless the machine has backed up to one that's sewn.
+  // The next stitch continues the thread, unless the machine has backed up to one that's sewn, or
+  // that no thread is sewn to.
   claim if @gap is none and @next > 0 {
-    is_sewn(@log, @plan, @next) or ends_with_caught(@log, @log.size, @next - 1)
+    is_sewn(@log, @plan, @next)
+      or ends_with_caught(@log, @log.size, @next - 1)
+      or restarts_line(@log, @log.size, @plan, @next)
+  }
+
+  claim @is_joined.size == @plan.drops.size
+  claim every stitch, is_joined in @is_joined {
+    if stitch > 0 and @plan.drops[stitch].link is :sew { is_joined == is_sewn(@log, @plan, stitch) }
+  }
+
+  // The machine goes back to every stitch that it misses, or to one before it.
+  claim every index, stroke in @log {
+    stroke.is_caught
+      or (@gap?.first_missed else @next) <= stroke.stitch
+      or any later in index + 1..@log.size { @log[later].stitch <= stroke.stitch }
+  }
+
+  // It backs up by the count, and only goes further if it has to.
+  claim if @gap is some(gap) {
+    was_just_missed(@log, gap.first_missed) and @log.last()?.stitch == @next - 1
+  }
+  claim if @alarm is some(alarm) {
+    @next == max(alarm.noticed_at - @backup, 0)
+      or (@next < alarm.noticed_at - @backup and must_go_back_to(@log, @plan, @next))
   }
 
   // The machine never stops for a needle that hasn't missed a stitch.
@@ -86,15 +110,42 @@ pub spec fn has_missed(log: [Stroke], alarm: Alarm) -> Bool {
   }
 }
 
-// Whether the stitch is in the cloth, and joined to the one before it as the plan says.
+// Whether the stitch was missed on the needle's latest pass.
+spec fn was_just_missed(log: [Stroke], stitch: Int) -> Bool {
+  last = log.last() else return false
+  stitch <= last.stitch
+    and log.get(log.size - 1 - (last.stitch - stitch)) is some(stroke)
+    and stroke.stitch == stitch
+    and not stroke.is_caught
+}
+
+// Whether resuming after this stitch would skip one that was just missed, or the thread to one.
+spec fn must_go_back_to(log: [Stroke], plan: Plan, stitch: Int) -> Bool {
+  was_just_missed(log, stitch)
+    or (was_just_missed(log, stitch + 1)
+      and plan.drops.get(stitch + 1)?.link is some(:sew)
+      and not is_sewn(log, plan, stitch + 1))
+}
+
+// Whether the stitch is in the cloth, and joined to the one before it as the plan says. Backing up
+// may have put a trim in place of a jump.
 pub spec fn is_sewn(log: [Stroke], plan: Plan, stitch: Int) -> Bool {
   any index, stroke in log {
     stroke.stitch == stitch
       and stroke.is_caught
       and (stitch == 0
+        or restarts_line(log, index, plan, stitch)
         or (ends_with_caught(log, index, stitch - 1)
           and plan.drops.get(stitch)?.link == stroke.link))
   }
+}
+
+// Whether the machine backs up to this stitch after `count` strokes, and the plan sews no thread to
+// it.
+spec fn restarts_line(log: [Stroke], count: Int, plan: Plan, stitch: Int) -> Bool {
+  0 < count <= log.size
+    and log[count - 1].stitch >= stitch
+    and plan.drops.get(stitch)?.link is some(:jump | :trim)
 }
 
 // Whether the last of the first `count` strokes made this stitch.
@@ -152,7 +203,7 @@ fn Job.next_link(self) -> Link {
 
 // Makes `count` strokes, or fewer if the job ends or needs the operator.
 pub fn Job.sew(edit self, rack: Rack, count: Size) {
-  claim identical(@plan, old @plan)
+  claim identical(@plan, old @plan) and @backup == old @backup
   claim if not (old self).is_under_way() { identical(self, old self) }
   claim @log.size <= old @log.size + count
   claim @log.size == old @log.size + count or @state(rack) is not :ready(_)
@@ -172,7 +223,7 @@ pub fn Job.sew(edit self, rack: Rack, count: Size) {
 fn Job.make_stroke(edit self, needle: Size, color: Color) {
   proved require @next < @plan.drops.size and @alarm is none
   proved require color == @plan.colors[@plan.drops[@next].block]
-  claim identical(@plan, old @plan)
+  claim identical(@plan, old @plan) and @backup == old @backup
   claim @log.last() is some(made)
     and @log == old @log + [made]
     and made.needle == needle

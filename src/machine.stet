@@ -65,6 +65,9 @@ pub type Machine {
       and follows(job.plan.legs, design.stitches, @placement, @limits)
   }
 
+  // It backs up by the count that's set.
+  claim if @job is some(job) and job.is_under_way() { job.backup == @backup }
+
   // So a command that has moved a job on can always give its status.
   claim if @job is not none { @rack is not none }
 
