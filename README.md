@@ -129,30 +129,34 @@ A job may have 500,000 stitches after splitting, 1,000 blocks of color, 64 needl
 ## What's proved
 These hold for every input. They don't rule out a panic: indexes and arithmetic are checked as the server runs, and a failed check ends that connection.
 
-- **Commands.** A line that's taken means what its words say, including a hoop's shape, sides and corner. `PLACE`'s angle is only tested. A line is only read as `unknown` if its first word isn't a command. A design with a bad line is never taken.
+The proofs are about the machine's own records: its setup, the plan, and a job's log of strokes. Three things that they rely on are only tested: that a valid command is taken and does the right operation, that the replies say what's in those records, and that the log marks just the strokes with a broken thread as missed. So "in the cloth" below means that the log has it as sewn.
+
+- **Commands.** A line that's taken is read as its words say, including a hoop's shape, sides and corner. `PLACE`'s angle is only tested. A line is only read as `unknown` if its first word isn't a command. A design with a bad line is never taken.
 - **Setup.** A setting changes only what it names, and no other command changes the setup, apart from `LOAD`'s one spool and an order's counts. A job under way has the plan of the hoop, design, placement and limits that are set, and the `BACKUP` count that's set.
 - **Refusals.** A command that's refused leaves the setup, the order and the job as they were. `ERR unknown` and `ERR line` also close the connection, and the machine goes with it.
 - **Sending again.** No job starts on a connection while its latest attempt at any setting is a refused one. A setting has to be sent again from when it's refused until it's taken, and no other line changes that. `PLAN` gets `resend` just when some setting has to be, and so does `START`, unless it gets `busy`. Which settings a refused line counts for, and the names in the reply, are only tested.
 - **The hoop.** Every stitch of a plan, including those that splitting adds, has cloth for 1 mm on each side, and a job sews only its plan's stitches. If a design is refused for the hoop, the place that's named is too close to it, and is that stitch or on the line that's sewn to it.
-- **Position.** A plan has the design's stitches in order, each in its block's color, and within 0.05 mm along each axis of where the placement's sine and cosine put it. There's nothing between two of them but the pieces of a stitch that's too long. Each piece ends within 0.05 mm along each axis of its even share of the placed line, and the last one exactly on the stitch.
+- **Position.** A plan has the design's stitches in order and in their colors, with nothing between them but the even pieces of a stitch that's too long. Error never builds up. Along each axis, a stitch is within 0.05 mm of where `PLACE` puts it, given the angle's sine and cosine. A piece ends within 0.05 mm of its place on the line between two placed stitches, and the last piece ends exactly on the stitch.
 - **Thread.** No planned stitch is over `MAX-STITCH`. A design's own `JUMP` or `TRIM` is never sewn across. A plan trims at each `TRIM`, color change and jump over `MAX-JUMP`, and nowhere else between two stitches. A job's log has those same jumps and trims, except that it has a trim wherever it backed up.
-- **Breaks.** When the machine stops for a break, every stitch before the one where it will resume is in the cloth, joined to the one before as planned, except that backing up to a jump trims it. When it's done, all of them are. Whatever the `BACKUP`, it resumes at or before the first missed stitch. It goes back by just that count, or to stitch 1, unless that would skip a missed stitch or the thread that's sewn to one, and then no further than it must. The needle that a stop names did miss a stitch, there or in the five before.
+- **No gaps.** Whatever the `BACKUP`, sewing resumes at or before the first missed stitch. At a stop for a break, every stitch before `next` is in the cloth, and when the job is done, all of them are. Each is joined to the one before as planned, except that backing up may turn a jump into a trim.
+- **Backing up.** At a stop for a break, `next` is `noticed` less the `BACKUP` count, and at least 1. It's only earlier if that would skip a missed stitch or the thread that leads to one, and then no earlier than it must be. The needle that's named did miss a stitch, at `noticed` or in the five before. That the machine stops where `BREAK` asked, and goes on from exactly `next` after `RETHREAD`, is only tested.
 - **Color.** Every stroke in a job's log has the color that the plan gives its stitch. A swap is only asked for when no needle has the next stitch's color, and it loads that color.
 - **The report's counts.** `sewn` is the number of different stitches at which the log has a stroke with thread, `missed` is its strokes with none, and `resewn` is the rest.
-- **An order's napkins.** An order begins with nothing counted. Each napkin that the needle went down on is counted once, when its job ends, with that job's counts. It's good just if the job is done, and then it has every stitch in the cloth. After that only a `SPOIL` of its number changes it, and never back to good. `swaps` is the number of `LOAD`s that were taken.
+- **An order's napkins.** An order begins with nothing counted. Each napkin that the needle went down on is counted once, when its job ends, with that job's counts. It's good if the job is done, and then it has every stitch in the cloth. If the job was canceled, it's spoiled. After that only a `SPOIL` of its number changes it, and never back to good. `swaps` is the number of `LOAD`s that were taken.
 - **Completing an order.** An order never has more good napkins than were ordered, or more than 2,000 in all. Unless a setting has to be sent again, `START` and `PLAN` get `complete` just when it has as many as were ordered. That `START` gets `limit` no sooner than it should is only tested.
 
 ## What's only tested
+Besides the gaps that are named above:
+
 - That the angle is read as it's written, and that its sine and cosine are right, for every angle that can be given.
-- That valid commands are taken and run the right operation, that a mistake in one's arguments gets one refusal, that a design's lines are collected through `END`, and the limits and the timeouts for silent callers.
+- That a mistake in a command's arguments gets one refusal, that a design's lines are collected through `END`, and the limits and the timeouts for silent callers.
 - Which settings a refused line counts for, and that `ERR resend` names just those. With generated settings, mistakes and jobs, every other reply is compared with that of a caller who sent no refused setting.
 - That a design which fits isn't refused for its size, and that a stitch isn't split into many more pieces than it needs.
 - That the planned swaps are the fewest, against a search of every choice in small jobs and in some of 1,000 blocks, and that a job with no breaks asks for just those.
 - That a whole order takes the fewest swaps, against the same searches, and as many as `PLAN` quotes. A plain model of generated orders, with breaks, cancels, spoiled napkins and new designs, predicts each swap's needle and the whole `TALLY`.
-- That jobs finish, which strokes a break costs, which of several breaks a stop names, and when `LOAD` is refused. A plain model predicts these, and the whole report, with generated breaks, `BACKUP` counts and operator mistakes.
+- That jobs finish, which of several breaks a stop names, the report's `breaks`, and when `LOAD` is refused. A plain model predicts these, each stop and the whole report, with generated breaks, `BACKUP` counts and operator mistakes.
 - That `BACKUP` starts at 6, and makes no difference to `PLAN`'s listing or to a job with no breaks.
 - That the machine sews with the spools that are on it.
-- The text of every reply, since the proofs stop at the plan, the log and the counts that it's written from.
 - That callers' machines are separate. On the built server (test/run.stet), the largest job with `BACKUP` 1, 6 and 20, the largest order's quote and its time, the longest order, and that other callers are served during a long `SEW`.
 
 ## The code
