@@ -1051,6 +1051,50 @@ test "BACKUP makes no difference to PLAN, or to a job with no breaks" with scena
   })
 }
 
+const no_job = "ERR missing START has to come first"
+
+test "a SEW behind a START that's refused for the hoop doesn't answer for the last napkin"
+    with scenarios {
+  with_server(() => {
+    set_up("gold", gold_row)
+    expect ask("ORDER 3") == "OK"
+    sew_napkin()
+    expect ask("HOOP ROUND 100\nSTART").starts_with("OK\nERR hoop ")
+    expect ask("SEW\nSEW 5") == "{no_job}\n{no_job}"
+    expect ask("SEW 0").starts_with("ERR range ")
+    expect ask("SEW 1 2") == "ERR usage SEW [count]"
+    expect ask("STATUS\nREPORT").starts_with("OK DONE\nOK stitches=30 sewn=30 {clean}\n")
+    expect ask("HOOP ROUND 1000") == "OK"
+    sew_napkin()
+    expect ask("TALLY").starts_with("OK ordered=3 good=2 spoiled=0 left=1 swaps=0\n")
+  })
+}
+
+test "a SEW behind ERR complete or ERR resend doesn't answer for the last napkin" with scenarios {
+  with_server(() => {
+    set_up("gold", gold_row)
+    expect ask("ORDER 1") == "OK"
+    sew_napkin()
+    expect ask("START\nSEW") == "{complete}\n{no_job}"
+    expect ask("ORDER NONE") == "OK"
+    sew_napkin()
+    expect ask("BACKUP 0").starts_with("ERR range ")
+    expect ask("START\nSEW") == "ERR resend BACKUP\n{no_job}"
+  })
+}
+
+test "a job that's stopped for a swap or a break is still under way" with scenarios {
+  swap = "OK SWAP needle=1 remove=gold load=navy next=11"
+  stop = "OK BREAK needle=1 noticed=30 next=24"
+  with_server(() => {
+    set_up("gold", "COLOR gold; {row(1, 10)}; COLOR navy; {row(11, 30)}")
+    expect ask("START\nBREAK 30 0") == begun
+    expect ask("SEW\nSEW") == "{swap}\n{swap}"
+    expect ask("LOAD 1 navy\nSEW\nSEW") == "OK\n{stop}\n{stop}"
+    expect ask("CANCEL\nSTATUS") == "OK\nOK CANCELED"
+  })
+}
+
 test "a job's commands need a job, and a job needs needles" with scenarios {
   with_server(() => {
     expect ask("HOOP ROUND 1000\nDESIGN\nCOLOR red\nSTITCH 0 0\nEND") == "OK\nOK"
