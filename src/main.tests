@@ -1083,6 +1083,23 @@ test "a SEW behind ERR complete or ERR resend doesn't answer for the last napkin
   })
 }
 
+test "a CANCEL after the job has ended is refused, and the napkin stays as it was" with scenarios {
+  with_server(() => {
+    set_up("gold", gold_row)
+    expect ask("ORDER 2") == "OK"
+    sew_napkin()
+    expect ask("CANCEL\nSTATUS") == "{no_job}\nOK DONE"
+    expect ask("START\nSEW 3\nCANCEL") == "OK READY next=1\nOK READY next=4\nOK"
+    expect ask("CANCEL\nSEW\nSTATUS") == "{no_job}\n{no_job}\nOK CANCELED"
+    expect ask("TALLY") == """
+      OK ordered=2 good=1 spoiled=1 left=1 swaps=0
+      NAPKIN 1 GOOD sewn=30 {clean}
+      NAPKIN 2 SPOILED sewn=3 {clean}
+      END
+      """
+  })
+}
+
 test "a job that's stopped for a swap or a break is still under way" with scenarios {
   swap = "OK SWAP needle=1 remove=gold load=navy next=11"
   stop = "OK BREAK needle=1 noticed=30 next=24"
