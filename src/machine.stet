@@ -234,6 +234,9 @@ pub fn Machine.cancel(edit self) {
   if edit @order is some(order) { order.record(job) }
 }
 
+// Whether the latest job was canceled.
+pub spec fn is_canceled(machine: Machine) -> Bool { machine.job is some(job) and job.is_canceled }
+
 // `number` counts from 1.
 pub fn Machine.spoil(edit self, number: Int) {
   claim succeeds == (old @order is some(order) and 1 <= number <= order.napkins.size)

@@ -87,7 +87,11 @@ fn Shop.take_step(edit self, step: Step) {
       @machine.start()
       if @ordered is not none { @napkins.push(Linen { word: "SEWING", counts: "" }) }
     }
-    :sew(count) => @machine.sew(count) catch :missing(_) {}
+    :sew(count) => if @is_sewing() {
+      @machine.sew(count)
+    } else {
+      expect @machine.sew(count) fails :missing(_)
+    }
     :finish => {
       @take_step(:start)
       while @is_sewing() { @help() }
@@ -97,7 +101,12 @@ fn Shop.take_step(edit self, step: Step) {
       @machine.load(needle, shade.name) catch :range(..) | :mid_thread { return }
       @loads += 1
     }
-    :cancel => @machine.cancel() catch :missing(_) {}
+    :cancel => if @is_sewing() {
+      @machine.cancel()
+      expect @status() == "OK CANCELED"
+    } else {
+      expect @machine.cancel() fails :missing(_)
+    }
     :spoil(number) => if @ordered is none {
       expect @machine.spoil(number) fails :missing(_)
     } else if @napkins.get(number - 1)?.word is none | some("SEWING") {

@@ -5,7 +5,7 @@ import server/listener { Connection }
 import ./design { Design, Draft }
 import ./job { Job }
 import ./machine {
-  keeps_setup_and_job, loads_spool, Machine, SettingName, spoils_napkin, takes_setting,
+  is_canceled, keeps_setup_and_job, loads_spool, Machine, SettingName, spoils_napkin, takes_setting,
 }
 import ./protocol { attempted_settings, Command }
 import ./refusal { Refusal }
@@ -94,6 +94,16 @@ fn run(edit machine: Machine, take command: Command, edit connection: Connection
   // A command that's refused changes nothing here.
   claim if fails { identical(machine, old machine) }
 
+  // No command gets OK for working on a job that has ended, or was never begun.
+  claim if succeeds and works_on_job(old command) { (old machine).is_busy() }
+
+  // SEW and CANCEL are refused for nothing else, and an OK to CANCEL means that it was in time.
+  claim if old command is :sew(_) | :cancel {
+    if (old machine).is_busy() { succeeds } else { fails Refusal.missing(_) }
+  }
+
+  claim if succeeds and old command is :cancel { is_canceled(machine) }
+
   // However long a job is, no command sews more at once than other callers can wait for.
   claim before Machine.sew(_, count) { count <= strokes_per_turn }
 
@@ -149,6 +159,13 @@ fn run(edit machine: Machine, take command: Command, edit connection: Connection
   }
 
   "OK"
+}
+
+spec fn works_on_job(command: Command) -> Bool {
+  match command {
+    :sew(_) | :break_thread(..) | :rethread | :cancel => true
+    :set(_) | :design | :plan | :start | :load(..) | :status | :report | :spoil(_) | :tally => false
+  }
 }
 
 spec fn keeps_layout(before: Machine, after: Machine) -> Bool {
