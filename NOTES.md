@@ -17,6 +17,7 @@
 11. An order is complete just when it has as many good napkins as were ordered, and it never has more.
 12. With no breaks, `CANCEL`s, `SPOIL`s, new settings or unplanned `LOAD`s, a whole order takes the fewest swaps possible, and as many as `PLAN` said before it began.
 13. A `BACKUP` that's taken makes no difference to `PLAN`'s listing, or to a job with no breaks.
+14. `SEW` and `CANCEL` only answer `OK` for a job that was under way, and change nothing otherwise.
 
 ## Other rules
 - Each connection's machine is gone when the connection closes. Each has room for the largest job, however small its designs, so a server with 1 GB takes three callers.

@@ -102,7 +102,7 @@ A command is a line of words. The reply is `OK …`, or `ERR word explanation`, 
 | Sewing | |
 |-|-|
 | `START` | Checks the whole design against the hoop, and begins a fresh napkin. The setup is then fixed until the job ends. |
-| `SEW [count]` | Sews that many stitches, or until the job ends or needs the operator. |
+| `SEW [count]` | Sews that many stitches, or until the job ends or needs the operator. At a stop for a swap or a break, it repeats that stop. |
 | `STATUS` | Gives the job's state, as `START` and `SEW` do: `READY`, `SWAP`, `BREAK`, `DONE` or `CANCELED`. `next` is the stitch that it sews next. |
 | `LOAD needle color` | Changes a spool. In a job, that's only possible where the thread is trimmed. |
 | `BREAK stitch [delay]` | Makes the thread break once, so that this stitch of the plan is the first one missed. The machine notices `delay` stitches later (0 to 5, or 3 if it's left out), or at the last stitch. It then trims, backs up and stops. |
@@ -111,6 +111,8 @@ A command is a line of words. The reply is `OK …`, or `ERR word explanation`, 
 | `REPORT` | Lists every stroke of the latest job so far, through a line `END`. `sewn` counts the different stitches in the cloth, `resewn` the repeats, and `missed` the strokes with no thread. |
 | `SPOIL napkin` | Marks one of the order's napkins as spoiled, at any time after its job has ended. |
 | `TALLY` | Gives the order's counts, and then each napkin's as in its `REPORT`, through a line `END`. A napkin is `GOOD`, `SPOILED` or `SEWING`. `swaps` counts every `LOAD` taken since the `ORDER`. |
+
+A job is under way from `START` until it's done or canceled, even while it's stopped for a swap or a break. When none is, `SEW`, `BREAK` and `CANCEL` get `ERR missing`, though a mistake in `SEW`'s count gets its own refusal first. `STATUS` and `REPORT` still describe the latest job.
 
 The machine backs up `BACKUP` stitches from the one where it notices a break, but never past stitch 1. A count under 6 can be too short for a break that's noticed late, and then it goes just far enough to leave no gap. With `BACKUP 2` and `BREAK 10 5`, it notices at 15 and resumes at 9, or at 10 if no thread has to be sewn from 9 to 10.
 
@@ -134,6 +136,7 @@ The proofs are about the machine's own records: its setup, the plan, and a job's
 - **Commands.** A line that's taken is read as its words say, including a hoop's shape, sides and corner. `PLACE`'s angle is only tested. A line is only read as `unknown` if its first word isn't a command. A design with a bad line is never taken.
 - **Setup.** A setting changes only what it names, and no other command changes the setup, apart from `LOAD`'s one spool and an order's counts. A job under way has the plan of the hoop, design, placement and limits that are set, and the `BACKUP` count that's set.
 - **Refusals.** A command that's refused leaves the setup, the order and the job as they were. `ERR unknown` and `ERR line` also close the connection, and the machine goes with it.
+- **A job under way.** `SEW` and `CANCEL` are taken just when a job is under way, and otherwise get `missing`. A `CANCEL` that's taken leaves the job canceled. `BREAK` and `RETHREAD` are never taken without a job under way.
 - **Sending again.** No job starts on a connection while its latest attempt at any setting is a refused one. A setting has to be sent again from when it's refused until it's taken, and no other line changes that. `PLAN` gets `resend` just when some setting has to be, and so does `START`, unless it gets `busy`. Which settings a refused line counts for, and the names in the reply, are only tested.
 - **The hoop.** Every stitch of a plan, including those that splitting adds, has cloth for 1 mm on each side, and a job sews only its plan's stitches. If a design is refused for the hoop, the place that's named is too close to it, and is that stitch or on the line that's sewn to it.
 - **Position.** A plan has the design's stitches in order and in their colors, with nothing between them but the even pieces of a stitch that's too long. Error never builds up. Along each axis, a stitch is within 0.05 mm of where `PLACE` puts it, given the angle's sine and cosine. A piece ends within 0.05 mm of its place on the line between two placed stitches, and the last piece ends exactly on the stitch.

@@ -211,7 +211,7 @@ pub fn Machine.start(edit self) {
 
 pub fn Machine.sew(edit self, count: Size) {
   edit job = @job else fail Refusal.missing("START")
-  if not job.is_under_way() { return }
+  job.check_under_way()
   job.sew(@rack else panic("a job can't start without needles"), count)
   if not job.is_under_way() and edit @order is some(order) { order.record(job) }
 }
@@ -229,7 +229,7 @@ pub fn Machine.rethread(edit self) {
 
 pub fn Machine.cancel(edit self) {
   edit job = @job else fail Refusal.missing("START")
-  if not job.is_under_way() { return }
+  job.check_under_way()
   job.cancel()
   if edit @order is some(order) { order.record(job) }
 }

@@ -98,7 +98,9 @@ fn load_both(edit machine: Machine, edit model: Model, needle: Int, shade: Shade
 
 fn take_step(edit machine: Machine, edit model: Model, step: Step) {
   match step {
-    :sew(count) => {
+    :sew(count) => if model.next > model.shades.size {
+      expect machine.sew(count) fails :missing(_)
+    } else {
       machine.sew(count)
       for _ in 0..count { model.sew_one() }
     }

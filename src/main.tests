@@ -19,6 +19,8 @@ fn set_up(needles: Str, design: Str, connection: Str = "shop") {
   expect ask(lines, connection) == "OK\nOK\nOK"
 }
 
+const no_job = "ERR missing START has to come first"
+
 test "a hoop is a rectangle, an oval or a circle" with scenarios {
   with_server(() => {
     expect ask("HOOP RECT 1000 600") == "OK"
@@ -214,7 +216,8 @@ test "a job stops for each swap, until the right color is loaded" with scenarios
 
     // The operator takes the gold off by mistake, so it has to go back on.
     expect ask("LOAD 1 rose\nSEW") == "OK\nOK SWAP needle=1 remove=rose load=gold next=4"
-    expect ask("LOAD 1 gold\nSEW\nSEW\nCANCEL\nSTATUS") == "OK\nOK DONE\nOK DONE\nOK\nOK DONE"
+    expect ask("LOAD 1 gold\nSEW\nSEW\nCANCEL\nSTATUS")
+      == "OK\nOK DONE\n{no_job}\n{no_job}\nOK DONE"
 
     // The next napkin begins with the spools that the last one left.
     expect ask("START\nSEW") == "OK READY next=1\nOK SWAP needle=2 remove=pink load=navy next=2"
@@ -237,7 +240,7 @@ test "the setup can't change under a job, nor a spool in the middle of a line" w
       expect ask(command).starts_with("ERR busy ")
     }
 
-    expect ask("CANCEL\nSEW\nLOAD 1 red\nHOOP ROUND 100") == "OK\nOK CANCELED\nOK\nOK"
+    expect ask("CANCEL\nSEW\nLOAD 1 red\nHOOP ROUND 100") == "OK\n{no_job}\nOK\nOK"
   })
 }
 
@@ -482,8 +485,8 @@ test "a caller whose commands are refused sews the same napkin as one who didn't
     ("PLACE 0 0 0\nSTART", ["START", "RETHREAD"]),
     ("BREAK 8\nSEW 9", ["START", "RETHREAD", "LOAD 1 gold", "LOAD 2 red", "BREAK 9"]),
     ("SEW", ["START", "BREAK 4"]),
-    ("RETHREAD\nSEW", ["RETHREAD", "BREAK 22"]),
-    ("START\nBREAK 1 0\nSEW\nCANCEL", ["RETHREAD", "BREAK 22"]),
+    ("RETHREAD\nSEW", ["RETHREAD", "BREAK 22", "SEW", "CANCEL"]),
+    ("START\nBREAK 1 0\nSEW\nCANCEL", ["RETHREAD", "BREAK 22", "SEW", "CANCEL"]),
     ("PLACE 0 490 0", ["START"]),
   ]
   with_server(() => {
@@ -745,7 +748,7 @@ test "a canceled napkin is spoiled unless it's unmarked, and a break doesn't spo
     expect ask("TALLY") == "OK ordered=1 good=0 spoiled=0 left=1 swaps=0\nEND"
     expect ask("START\nSEW 1\nCANCEL") == "OK READY next=1\nOK READY next=2\nOK"
     expect ask("START\nBREAK 2 0\nSEW") == "OK READY next=1\nOK\nOK BREAK needle=1 noticed=2 next=1"
-    expect ask("RETHREAD\nSEW\nCANCEL") == "OK\nOK DONE\nOK"
+    expect ask("RETHREAD\nSEW\nCANCEL") == "OK\nOK DONE\n{no_job}"
     expect ask("TALLY") == """
       OK ordered=1 good=1 spoiled=1 left=0 swaps=0
       NAPKIN 1 SPOILED sewn=1 {clean}
@@ -809,7 +812,7 @@ test "a refused ORDER has to be sent again, and the last order stays until then"
 
     // The last order's job isn't one of this order's.
     expect ask("SEW\nCANCEL\nTALLY")
-      == "OK DONE\nOK\nOK ordered=5 good=0 spoiled=0 left=5 swaps=0\nEND"
+      == "{no_job}\n{no_job}\nOK ordered=5 good=0 spoiled=0 left=5 swaps=0\nEND"
   })
 }
 
@@ -1050,8 +1053,6 @@ test "BACKUP makes no difference to PLAN, or to a job with no breaks" with scena
     for count in 1..=20 { expect ask("BACKUP {count}\n{job}") == "OK\n{usual}" }
   })
 }
-
-const no_job = "ERR missing START has to come first"
 
 test "a SEW behind a START that's refused for the hoop doesn't answer for the last napkin"
     with scenarios {
