@@ -798,6 +798,26 @@ test "a napkin can be spoiled once its job has ended, which opens the order agai
   })
 }
 
+test "a SPOIL of a word that isn't a number gets usage, with an order or without" with scenarios {
+  with_server(() => {
+    expect ask("SPOIL 1-3\nSPOIL 1")
+      == "ERR usage SPOIL napkin\nERR missing ORDER has to come first"
+    set_up("gold", gold_row)
+    expect ask("ORDER 2") == "OK"
+    sew_napkin()
+    for word in ["1-3", "-", "+", ".", "1.2.3", "--1", "1+1"] {
+      expect ask("SPOIL {word}") == "ERR usage SPOIL napkin"
+    }
+
+    for number in ["0", "-1", "2", "1.5", ".5", "9".repeat(23)] {
+      expect ask("SPOIL {number}").starts_with("ERR range ")
+    }
+
+    expect ask("TALLY").starts_with("OK ordered=2 good=1 spoiled=0 left=1 swaps=0\n")
+    expect ask("SPOIL 1\nTALLY").starts_with("OK\nOK ordered=2 good=0 spoiled=1 left=2 swaps=0\n")
+  })
+}
+
 test "a refused ORDER has to be sent again, and the last order stays until then" with scenarios {
   with_server(() => {
     set_up("gold", across)
