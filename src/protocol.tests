@@ -39,6 +39,44 @@ test "a command with the wrong words is refused" {
   }
 }
 
+// Every word of `size` characters from the alphabet.
+fn words_of(alphabet: Str, size: Size) -> List<Text> {
+  if size == 0 { return [""] }
+  words_of(alphabet, size - 1).flat_map(word => alphabet.char_list().map(last => "{word}{last}"))
+}
+
+// Writes out every number with up to `max_digits` of these digits, at most one point and one sign.
+fn numbers_of(digits: Str, max_digits: Size) -> Set<Text> {
+  var numbers = Set<Text>()
+  for size in 1..=max_digits {
+    for whole in words_of(digits, size) {
+      for sign in ["", "+", "-"] {
+        numbers.add("{sign}{whole}")
+        for point in 0..=size { numbers.add("{sign}{whole[..point]}.{whole[point..]}") }
+      }
+    }
+  }
+
+  numbers
+}
+
+test "no short word is taken for a napkin, needle or stitch unless it's a number" {
+  numbers = numbers_of("09", 5)
+  for size in 1..=5 {
+    for word in words_of("09.+-e/:", size) {
+      if not numbers.has(word) {
+        for form in ["SPOIL #", "LOAD # red", "BREAK #", "BREAK # 0"] {
+          expect parse_command(form.replace("#", word)) fails :usage(_)
+        }
+      } else if word.contains(".") {
+        expect parse_command("SPOIL {word}") fails :no_napkin
+      } else {
+        expect parse_command("SPOIL {word}") succeeds
+      }
+    }
+  }
+}
+
 test attempted_settings {
   " HOOP\t"                    => [:hoop]
   "PLACE"                      => [:placement]
