@@ -34,7 +34,7 @@
 - A napkin under way is still one of those left, and `PLAN` quotes for it as a whole napkin. The quote is for all that are left, even if the limit of 2,000 napkins would stop them.
 - A canceled napkin is spoiled if the needle went down at all, even with no thread.
 - An order's `swaps` counts a `LOAD` between jobs, and one of the color that's already there. It doesn't count `NEEDLES`.
-- An `ORDER` or `BACKUP` count that isn't a whole number gets `range`, as `SEW`'s does. A `SPOIL` of a word that isn't a number gets `usage`, as `LOAD`'s and `BREAK`'s do.
+- An `ORDER` or `BACKUP` count that isn't a whole number gets `range`, as `SEW`'s does. A `SPOIL` of a word that isn't a number gets `usage`, as `LOAD`'s and `BREAK`'s do. For `SPOIL`, a number is one or more digits, with at most one point, and perhaps one sign in front. One that has a point or is huge gets `range`, even with no order.
 - The machine picks needles from what's loaded as it sews, so after a break or an unplanned `LOAD`, its swaps may differ from `PLAN`'s. Spools stay on from one job to the next.
 - The sensor is up to five stitches late. However late it was, the machine backs up the whole `BACKUP` count, which starts at 6, even into a color that had no gap, and even if that costs more swaps.
 - It only backs up further where the count would break rule 3, and then no further than it must. That's to the stitch before the first missed one, since it trims, and the thread between those two has to be sewn. It's to the first missed one itself if that follows a jump or a trim, or was sewn whole on an earlier pass.

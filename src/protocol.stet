@@ -185,12 +185,18 @@ fn parse_break(arguments: [[u8]]) -> Command {
 fn parse_spoil(arguments: [[u8]]) -> Command {
   match arguments {
     [napkin] if napkin.to_int() is some(number) => :spoil(number)
-    [napkin] if looks_like_number(napkin) => fail Refusal.no_napkin  // It's huge, or not whole.
+    [napkin] if is_number(napkin) => fail Refusal.no_napkin  // It's huge, or not whole.
     else => fail Refusal.usage("SPOIL napkin")
   }
 }
 
-fn looks_like_number(word: [u8]) -> Bool { word.all(byte => byte is '0'..='9' | '+' | '-' | '.') }
+// A number is one or more digits, with at most one point, and perhaps one sign in front.
+fn is_number(word: [u8]) -> Bool {
+  unsigned = if word is ['+' | '-', ..] { word[1..] } else { word }
+  digits = unsigned.count(byte => byte.is_digit())
+  points = unsigned.count(byte => byte == '.')
+  digits >= 1 and points <= 1 and digits + points == unsigned.size
+}
 
 fn parse_offset(x: [u8], y: [u8]) -> Offset { Offset { x: parse_reach(x), y: parse_reach(y) } }
 
