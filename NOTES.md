@@ -1,7 +1,7 @@
 # Notes
 
 ## Open questions
-- What should a `BACKUP` under 6 do when it's too short for a break that's noticed late? With `BACKUP 2` and `BREAK 10 5`, the count alone would resume at 13 and leave stitches 10 to 12 out of a napkin that's counted good. Rule 3 outranks the count, so the machine goes back to 9 there. If the shop wants to practice such gaps, rules 3 and 10 have to change.
+None.
 
 ## Rules that must always hold
 1. A design that would put the needle into the hoop is refused before the first stitch.
@@ -23,21 +23,23 @@
 - Each connection's machine is gone when the connection closes. Each has room for the largest job, however small its designs, so a server with 1 GB takes three callers.
 - Once the server has been busy without a pause for about two seconds, a new caller waits until that work is done. Those who are connected are still served.
 - A few megabytes of replies may be unread, which is enough for ten napkins of 10,000 stitches with their reports, but not for fifty.
-- A mistyped command, such as `sew`, ends the connection and loses the job. That also keeps a `START` from running behind a misspelled `HOOP`.
+- A mistyped command, such as `sew`, ends the connection and loses the job and the order. That also keeps a `START` from running behind a misspelled `HOOP`.
 - The needle has to stay more than 1 mm from the hoop along both axes at once.
 - A color that isn't loaded becomes a swap, even if it's only misspelled, and the design isn't refused for it.
 - Colors are compared exactly, so `Gold` and `gold` are different threads. A name is a printable word of up to 64 bytes, in UTF-8.
 - A design whose stitch touches the 1 mm margin is refused, even if it's only the end of a split piece that rounds onto it. The refusal counts the design's own `STITCH` lines, and not the plan's.
+- Lengths are measured after placing and rounding, so turning a design can add a split or a trim.
 - A position halfway between two units rounds up or to the right.
 - A swap uses an empty needle first, then a second spool of a color, and then the spool that's needed last, with a tie going to the lowest needle. Loading an empty needle counts as a swap.
 - In an order, the search for the spool that's needed last goes on through the other napkins that are left, taking them to have this design. So a `SPOIL` during the last napkin can change the swap that it's waiting for.
 - A napkin under way is still one of those left, and `PLAN` quotes for it as a whole napkin. The quote is for all that are left, even if the limit of 2,000 napkins would stop them.
 - A canceled napkin is spoiled if the needle went down at all, even with no thread.
+- Any `ORDER` that's taken begins a new count, even if it's the same as the last one.
 - An order's `swaps` counts a `LOAD` between jobs, and one of the color that's already there. It doesn't count `NEEDLES`.
 - An `ORDER` or `BACKUP` count that isn't a whole number gets `range`, as `SEW`'s does. A `SPOIL` of a word that isn't a number gets `usage`, as `LOAD`'s and `BREAK`'s do. For `SPOIL`, a number is one or more digits, with at most one point, and perhaps one sign in front. One that has a point or is huge gets `range`, even with no order.
 - The machine picks needles from what's loaded as it sews, so after a break or an unplanned `LOAD`, its swaps may differ from `PLAN`'s. Spools stay on from one job to the next.
 - The sensor is up to five stitches late. However late it was, the machine backs up the whole `BACKUP` count, which starts at 6, even into a color that had no gap, and even if that costs more swaps.
-- It only backs up further where the count would break rule 3, and then no further than it must. That's to the stitch before the first missed one, since it trims, and the thread between those two has to be sewn. It's to the first missed one itself if that follows a jump or a trim, or was sewn whole on an earlier pass.
+- It backs up further wherever the count would leave a gap, even of one thread between two stitches, and then no further than it must. That's to the stitch before the first missed one, since it trims, and the thread between those two has to be sewn. It's to the first missed one itself if that follows a jump or a trim, or was sewn whole on an earlier pass.
 - Until a break is noticed, other needles still sew, and so does a new spool on the broken one. Those stitches are sewn again after backing up.
 - A break can only be asked for at a stitch that's still ahead, and belongs to one job. If the thread is already broken there, it waits for the next pass. If two breaks overlap, the stop names the one that's noticed first, or in a tie the one that broke first.
 - `REPORT` shows missed stitches even before the machine has noticed them. `CANCEL` trims the thread, and leaves whole threads for the next job, even after a break.

@@ -142,6 +142,15 @@ test "jumps are trimmed past 3 mm, or past the length that's set" with scenarios
   })
 }
 
+test "turning a design that's drawn at the limits can add a split or a trim" with scenarios {
+  with_server(() => {
+    set_up("gold", "COLOR gold; STITCH 0 0; STITCH 70 0; JUMP; STITCH 100 0")
+    expect ask("PLAN").starts_with("OK stitches=3 trims=1 ")
+    expect ask("PLACE 0 0 10\nPLAN").starts_with("OK\nOK stitches=4 trims=1 ")
+    expect ask("PLACE 0 0 30\nPLAN").starts_with("OK\nOK stitches=4 trims=2 ")
+  })
+}
+
 test "every line between two stitches reaches the plan, and a blank one does nothing"
     with scenarios {
   choices = ["", " ", "JUMP", "TRIM", "COLOR gold", "COLOR navy"]
