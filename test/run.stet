@@ -1,36 +1,9 @@
 // Runs the largest job that the limits allow through the built server, beside a small one, and
 // then the largest order. It also checks that long jobs don't hold up another caller.
-//
-// The program's path is in PROGRAM, and a free port is in PORT.
-import exec
 import net
-import settings
 import tasks
-import unix
 import server/listener { Connection }
-
-fn next_line(edit machine: Connection) -> Text { machine.read_line(8_192).utf8_lossy() }
-
-fn ask(edit machine: Connection, command: Str) -> Text {
-  machine.send("{command}\n")
-  next_line(edit machine)
-}
-
-fn check(edit machine: Connection, command: Str, expected: Str) {
-  reply = ask(edit machine, command)
-  if not reply.starts_with(expected) { panic("expected {expected}, but got {reply}") }
-}
-
-fn check_listing(edit machine: Connection, verb: Str, expected: Int) {
-  var count = 0
-  loop {
-    line = next_line(edit machine)
-    if line == "END" { break }
-    if line.starts_with(verb) { count += 1 }
-  }
-
-  if count != expected { panic("expected {expected} {verb} lines, but got {count}") }
-}
+import ./client { ask, check, check_listing, next_line, with_built_server }
 
 // Does whatever the machine asks, until the job is done.
 fn operate(edit machine: Connection) {
@@ -204,22 +177,11 @@ fn answer_beside_long_jobs(port: net.Port) {
 }
 
 fn main() {
-  program = Env.get("PROGRAM") else panic("PROGRAM isn't set")
-  port = settings.port("PORT") else panic("PORT isn't set")
-  command = exec.any_program(program, ["--listen", "127.0.0.1:{port}"])
-  :started(server) = exec.start(command, exec.Start { output: :pipe, error: :inherit })
-    else panic("the server didn't start")
-  if Exec.stream(server, :output)?.next() is none { panic("the server didn't start") }
+  with_built_server(port => {
+    _ = tasks.all(() => sew_largest_job(port), () => sew_napkins(port))
+    answer_beside_long_jobs(port)
 
-  _ = tasks.all(() => sew_largest_job(port), () => sew_napkins(port))
-  answer_beside_long_jobs(port)
-
-  // These come last, since the listener makes new callers wait once it's been busy for a while.
-  _ = tasks.all(() => quote_largest_order(port), () => sew_longest_order(port))
-
-  // On Windows, :term is a kill.
-  stopped = exec.stop(server, :term, 10s)
-  if stopped is not :exited(0) and Process.system() is not :windows {
-    panic("the server didn't stop cleanly")
-  }
+    // These come last, since the listener makes new callers wait once it's been busy for a while.
+    _ = tasks.all(() => quote_largest_order(port), () => sew_longest_order(port))
+  })
 }
