@@ -1,6 +1,7 @@
 // These tests run the real main on a simulated network and clock.
 import tasks
 import server/scenarios { checkpoint, send_sigterm, write_bytes }
+import /test/late_caller { LateCaller }
 
 fn with_server(scenario: fn()) {
   scenarios.run(main, settings: ["--listen", "127.0.0.1:8090"], scenario)
@@ -1211,6 +1212,14 @@ test "a caller may be idle for 15 minutes, but only for one partway through a de
       expect write_bytes(unfinished, "", 2s).is_closed()
     }
   })
+}
+
+test "a caller who reads three reports 65 seconds late keeps them and its order" with scenarios {
+  with_server(() => LateCaller { napkins: 3, delay: 65s }.call(scenarios.port))
+}
+
+test "a caller who reads ten reports at 50 lines a second keeps them and its order" with scenarios {
+  with_server(() => LateCaller { napkins: 10, slow_for: 150s }.call(scenarios.port))
 }
 
 test "a shutdown doesn't wait for an idle client" with scenarios {

@@ -1,0 +1,55 @@
+// A caller who sends napkins ahead, with their reports, and then takes its time over the replies.
+// It panics or fails if it loses any. Both the scenes and the scripts run it.
+import net
+import tasks
+import server/listener { Connection }
+import ./client { check, next_line }
+
+const stitches = 10_000  // A napkin's replies come to 164 KB.
+
+pub data LateCaller {
+  napkins: Size,
+  delay: Duration = 0s,     // how long it waits before it reads anything
+  slow_for: Duration = 0s,  // how long it then reads 50 lines a second, before it speeds up
+}
+
+pub fn LateCaller.call(self, port: net.Port) {
+  socket = net.connect("127.0.0.1", port)
+  var machine = listener.wrap_outgoing(socket.id(), 60s)
+  send_napkins(edit machine, @napkins)
+  _ = tasks.sleep(@delay)
+
+  slow_until = Clock.monotonic() + @slow_for
+  for _ in 0..@napkins { read_napkin(edit machine, slow_until) }
+  totals = "good={@napkins} spoiled=0 left={120 - @napkins} swaps=0"
+  check(edit machine, "TALLY", "OK ordered=120 {totals}")
+}
+
+pub fn send_napkins(edit machine: Connection, napkins: Size) {
+  design = "DESIGN\nCOLOR gold\n{"STITCH 0 0\nSTITCH 50 0\n".repeat(stitches / 2)}END"
+  for setting in ["HOOP ROUND 3000", "NEEDLES gold", "ORDER 120", design] {
+    check(edit machine, setting, "OK")
+  }
+
+  machine.send("START\nSEW\nREPORT\n".repeat(napkins))
+  machine.flush()
+}
+
+fn read_napkin(edit machine: Connection, slow_until: MonotonicTime) {
+  counts = "OK stitches={stitches} sewn={stitches} resewn=0 missed=0 breaks=0"
+  for line in ["OK READY next=1", "OK DONE", counts, "NEEDLE 1 gold"] {
+    check_line(edit machine, line)
+  }
+
+  for index in 0..stitches {
+    if index % 50 == 0 and Clock.monotonic() < slow_until { _ = tasks.sleep(1s) }
+    check_line(edit machine, "STITCH {index + 1} {index % 2 * 50} 0")
+  }
+
+  for line in ["TRIM", "END"] { check_line(edit machine, line) }
+}
+
+fn check_line(edit machine: Connection, expected: Str) {
+  line = next_line(edit machine)
+  if line != expected { panic("expected {expected}, but got {line}") }
+}
