@@ -1,7 +1,7 @@
 // These tests run the real main on a simulated network and clock.
 import tasks
 import server/scenarios { checkpoint, send_sigterm, write_bytes }
-import /test/late_caller { LateCaller }
+import /test/late_caller { Ending, LateCaller, send_napkins }
 
 fn with_server(scenario: fn()) {
   scenarios.run(main, settings: ["--listen", "127.0.0.1:8090"], scenario)
@@ -1220,6 +1220,28 @@ test "a caller who reads three reports 65 seconds late keeps them and its order"
 
 test "a caller who reads ten reports at 50 lines a second keeps them and its order" with scenarios {
   with_server(() => LateCaller { napkins: 10, slow_for: 150s }.call(scenarios.port))
+}
+
+type Seconds = Int where 0 <= it < 900
+type Napkins = Int where 1 <= it <= 3
+
+test "a caller who reads its replies within 15 minutes loses none, however it spends them" (
+  napkins: Napkins,
+  ending: Ending,
+  first: Seconds,
+  second: Seconds,
+) with scenarios {
+  delay = 1s * min(first, second)
+  slow_for = 1s * max(first, second) - delay
+  with_server(() => LateCaller { napkins, ending, delay, slow_for }.call(scenarios.port))
+}
+
+test "unread replies are kept for 15 minutes, and no longer" with scenarios {
+  ending = each(Ending.all)
+  with_server(() => {
+    LateCaller { napkins: 3, ending, delay: 899s }.call(scenarios.port)
+    expect LateCaller { napkins: 3, ending, delay: 902s }.call(scenarios.port) fails :aborted
+  })
 }
 
 test "a shutdown doesn't wait for an idle client" with scenarios {

@@ -7,8 +7,12 @@ import ./client { check, next_line }
 
 const stitches = 10_000  // A napkin's replies come to 164 KB.
 
+// What the caller does after it has sent the napkins. All but the first end the connection.
+pub type Ending = stays | closes_sending | mistypes | sends_long_line
+
 pub data LateCaller {
   napkins: Size,
+  ending: Ending = :stays,
   delay: Duration = 0s,     // how long it waits before it reads anything
   slow_for: Duration = 0s,  // how long it then reads 50 lines a second, before it speeds up
 }
@@ -17,12 +21,28 @@ pub fn LateCaller.call(self, port: net.Port) {
   socket = net.connect("127.0.0.1", port)
   var machine = listener.wrap_outgoing(socket.id(), 60s)
   send_napkins(edit machine, @napkins)
+  match @ending {
+    :stays => {}
+    :closes_sending => Net.shutdown(socket)
+    :mistypes => send_now(edit machine, "tally\n")
+    :sends_long_line => send_now(edit machine, "{"x".repeat(9_000)}\n")
+  }
+
   _ = tasks.sleep(@delay)
+
+  // It hasn't seen the refusal yet. If the server has closed its socket, this brings a reset.
+  if @ending is :mistypes | :sends_long_line { send_now(edit machine, "STATUS\n") }
 
   slow_until = Clock.monotonic() + @slow_for
   for _ in 0..@napkins { read_napkin(edit machine, slow_until) }
+
   totals = "good={@napkins} spoiled=0 left={120 - @napkins} swaps=0"
-  check(edit machine, "TALLY", "OK ordered=120 {totals}")
+  match @ending {
+    :stays => check(edit machine, "TALLY", "OK ordered=120 {totals}")
+    :closes_sending => {}
+    :mistypes => check_line(edit machine, "ERR unknown command")
+    :sends_long_line => check_line(edit machine, "ERR line a line may have 8192 bytes")
+  }
 }
 
 pub fn send_napkins(edit machine: Connection, napkins: Size) {
@@ -31,7 +51,11 @@ pub fn send_napkins(edit machine: Connection, napkins: Size) {
     check(edit machine, setting, "OK")
   }
 
-  machine.send("START\nSEW\nREPORT\n".repeat(napkins))
+  send_now(edit machine, "START\nSEW\nREPORT\n".repeat(napkins))
+}
+
+fn send_now(edit machine: Connection, lines: Str) {
+  machine.send(lines)
   machine.flush()
 }
 
