@@ -18,11 +18,11 @@ None.
 12. With no breaks, `CANCEL`s, `SPOIL`s, new settings or unplanned `LOAD`s, a whole order takes the fewest swaps possible, and as many as `PLAN` said before it began.
 13. A `BACKUP` that's taken makes no difference to `PLAN`'s listing, or to a job with no breaks.
 14. `SEW` and `CANCEL` only answer `OK` for a job that was under way, and change nothing otherwise.
+15. Reading replies late or slowly, within the 15 minutes, never costs a caller a reply or its order.
 
 ## Other rules
 - Each connection's machine is gone when the connection closes. Each has room for the largest job, however small its designs, so a server with 1 GB takes three callers.
 - Once the server has been busy without a pause for about two seconds, a new caller waits until that work is done. Those who are connected are still served.
-- A few megabytes of replies may be unread, which is enough for ten napkins of 10,000 stitches with their reports, but not for fifty.
 - A mistyped command, such as `sew`, ends the connection and loses the job and the order. That also keeps a `START` from running behind a misspelled `HOOP`.
 - The needle has to stay more than 1 mm from the hoop along both axes at once.
 - A color that isn't loaded becomes a swap, even if it's only misspelled, and the design isn't refused for it.
@@ -44,4 +44,4 @@ None.
 - A break can only be asked for at a stitch that's still ahead, and belongs to one job. If the thread is already broken there, it waits for the next pass. If two breaks overlap, the stop names the one that's noticed first, or in a tie the one that broke first.
 - `REPORT` shows missed stitches even before the machine has noticed them. `CANCEL` trims the thread, and leaves whole threads for the next job, even after a break.
 - Every line between `DESIGN` and `END` is the design's. So a `HOOP` that's sent there is a bad line of the design, and only `DESIGN` has to be sent again.
-- Blank lines are ignored. A caller who is silent for a minute partway through a line or a design is disconnected.
+- Blank lines are ignored.

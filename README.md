@@ -122,9 +122,9 @@ In an order, each `START` begins the next napkin, numbered from 1, and the other
 
 To choose the spool that a swap gives up, the machine looks through the rest of this napkin, and then through the order's others that are left, taking them all to have this design. `PLAN` still lists one napkin, and its first line ends with `left=N order-swaps=K`, where K is the number of swaps that the N napkins left would take, from the spools that are on now.
 
-The word after `ERR` is `usage`, `range`, `color`, `empty`, `limit`, `resend`, `complete`, `missing`, `hoop`, `busy` or `threaded`. The server closes the connection after `unknown` (no such command), `line` (over 8,192 bytes) and `full` (no room for another caller), and after 15 idle minutes.
+The word after `ERR` is `usage`, `range`, `color`, `empty`, `limit`, `resend`, `complete`, `missing`, `hoop`, `busy` or `threaded`. The server closes the connection after `unknown` (no such command), `line` (over 8,192 bytes) and `full` (no room for another caller).
 
-You may send commands ahead of their replies, but read as you send. Once a few megabytes of replies are unread, the server waits, and it disconnects a caller who then reads nothing for a minute.
+You may send commands ahead of their replies. If you read your replies and send your next command within 15 minutes of your last one, you keep your machine, however much was waiting. A caller who neither reads nor sends is disconnected after about that long, and one who is silent partway through a line or a design after a minute. While replies are piled up, the server takes no more commands, so sending more doesn't earn more time, and a caller with much to send has to read as it sends.
 
 A job may have 500,000 stitches after splitting, 1,000 blocks of color, 64 needles and 10,000 breaks. A hoop may be 2 m across, and a coordinate up to 10 m. The server allows 160 MB for each connection, and takes as many as fit in half of its memory.
 

@@ -1215,11 +1215,15 @@ test "a caller may be idle for 15 minutes, but only for one partway through a de
 }
 
 test "a caller who reads three reports 65 seconds late keeps them and its order" with scenarios {
-  with_server(() => LateCaller { napkins: 3, delay: 65s }.call(scenarios.port))
+  with_server(() => {
+    expect LateCaller { napkins: 3, delay: 65s }.call(scenarios.port) succeeds
+  })
 }
 
 test "a caller who reads ten reports at 50 lines a second keeps them and its order" with scenarios {
-  with_server(() => LateCaller { napkins: 10, slow_for: 150s }.call(scenarios.port))
+  with_server(() => {
+    expect LateCaller { napkins: 10, slow_for: 150s }.call(scenarios.port) succeeds
+  })
 }
 
 type Seconds = Int where 0 <= it < 900
@@ -1233,13 +1237,15 @@ test "a caller who reads its replies within 15 minutes loses none, however it sp
 ) with scenarios {
   delay = 1s * min(first, second)
   slow_for = 1s * max(first, second) - delay
-  with_server(() => LateCaller { napkins, ending, delay, slow_for }.call(scenarios.port))
+  with_server(() => {
+    expect LateCaller { napkins, ending, delay, slow_for }.call(scenarios.port) succeeds
+  })
 }
 
 test "unread replies are kept for 15 minutes, and no longer" with scenarios {
   ending = each(Ending.all)
   with_server(() => {
-    LateCaller { napkins: 3, ending, delay: 899s }.call(scenarios.port)
+    expect LateCaller { napkins: 3, ending, delay: 899s }.call(scenarios.port) succeeds
     expect LateCaller { napkins: 3, ending, delay: 902s }.call(scenarios.port) fails :aborted
   })
 }

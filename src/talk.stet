@@ -15,9 +15,13 @@ const max_line_size = 8_192
 const listing_bytes_per_stitch = 64  // This leaves room for the text to grow.
 const strokes_per_turn = 2_000       // These take under a millisecond.
 
-// A machine is lost with its connection, so a caller may think for a while between commands.
+// A machine is lost with its connection, so a caller may take a while to read its replies, and to
+// think between commands.
+const patience = 15m
+
 pub const options: listener.Options = listener.Options {
-  idle_timeout: 15m,
+  idle_timeout: patience,
+  write_timeout: patience,
   read_timeout: 60s,
   shutdown_timeout: 4s,
   files_per_connection: 0,
