@@ -1,7 +1,7 @@
 # Notes
 
 ## Open questions
-None.
+- Should a command that's sent behind unread replies start the 15 minutes again? It doesn't, since the server takes no commands while it waits to write. So a caller who sends three large napkins, sends `STATUS` ten minutes later, and first reads after twenty has lost its machine.
 
 ## Rules that must always hold
 1. A design that would put the needle into the hoop is refused before the first stitch.
@@ -23,6 +23,7 @@ None.
 ## Other rules
 - Each connection's machine is gone when the connection closes. Each has room for the largest job, however small its designs, so a server with 1 GB takes three callers.
 - Once the server has been busy without a pause for about two seconds, a new caller waits until that work is done. Those who are connected are still served.
+- A connection that has ended keeps its place on the server while its last replies are waiting, for up to 15 minutes. They aren't waited for after a timeout or `ERR full`, or in a shutdown.
 - A mistyped command, such as `sew`, ends the connection and loses the job and the order. That also keeps a `START` from running behind a misspelled `HOOP`.
 - The needle has to stay more than 1 mm from the hoop along both axes at once.
 - A color that isn't loaded becomes a swap, even if it's only misspelled, and the design isn't refused for it.

@@ -124,7 +124,7 @@ To choose the spool that a swap gives up, the machine looks through the rest of 
 
 The word after `ERR` is `usage`, `range`, `color`, `empty`, `limit`, `resend`, `complete`, `missing`, `hoop`, `busy` or `threaded`. The server closes the connection after `unknown` (no such command), `line` (over 8,192 bytes) and `full` (no room for another caller).
 
-You may send commands ahead of their replies. If you read your replies and send your next command within 15 minutes of your last one, you keep your machine, however much was waiting. A caller who neither reads nor sends is disconnected after about that long, and one who is silent partway through a line or a design after a minute. While replies are piled up, the server takes no more commands, so sending more doesn't earn more time, and a caller with much to send has to read as it sends.
+You may send commands ahead of their replies. You keep your machine if, within 15 minutes of each command, you've read its reply and sent the next one, however much was waiting. A caller who neither reads nor sends is disconnected after about that long, and one who is silent partway through a line or a design after a minute. While replies are piled up, the server takes no more commands, so sending more doesn't earn more time, and a caller with much to send has to read as it sends. After `unknown` or `line`, or once you've closed your sending side, you have the same 15 minutes to read what's left.
 
 A job may have 500,000 stitches after splitting, 1,000 blocks of color, 64 needles and 10,000 breaks. A hoop may be 2 m across, and a coordinate up to 10 m. The server allows 160 MB for each connection, and takes as many as fit in half of its memory.
 
@@ -152,7 +152,7 @@ The proofs are about the machine's own records: its setup, the plan, and a job's
 Besides the gaps that are named above:
 
 - That the angle is read as it's written, and that its sine and cosine are right, for every angle that can be given.
-- That a mistake in a command's arguments gets one refusal, that a design's lines are collected through `END`, and the limits and the timeouts for silent callers.
+- That a mistake in a command's arguments gets one refusal, which words `SPOIL` takes for numbers, that a design's lines are collected through `END`, and the limits and the timeouts for silent callers and for a shutdown.
 - Which settings a refused line counts for, and that `ERR resend` names just those. With generated settings, mistakes and jobs, every other reply is compared with that of a caller who sent no refused setting.
 - That a design which fits isn't refused for its size, and that a stitch isn't split into many more pieces than it needs.
 - That the planned swaps are the fewest, against a search of every choice in small jobs and in some of 1,000 blocks, and that a job with no breaks asks for just those.
@@ -160,6 +160,7 @@ Besides the gaps that are named above:
 - That jobs finish, which of several breaks a stop names, the report's `breaks`, and when `LOAD` is refused. A plain model predicts these, each stop and the whole report, with generated breaks, `BACKUP` counts and operator mistakes.
 - That `BACKUP` starts at 6, and makes no difference to `PLAN`'s listing or to a job with no breaks.
 - That the machine sews with the spools that are on it.
+- That a caller who reads late or slowly, within 15 minutes, loses no reply and keeps its order. Generated callers run on a simulated network. On the built server, test/closing.stet waits a few seconds, and slow/late_reading.stet nearly the whole time. The gate leaves that one out, so run it by `stet build`, and then `PROGRAM=$PWD/tmp/main PORT=7071 stet run slow/late_reading.stet`.
 - That callers' machines are separate. On the built server (test/run.stet), the largest job with `BACKUP` 1, 6 and 20, the largest order's quote and its time, the longest order, and that other callers are served during a long `SEW`.
 
 ## The code

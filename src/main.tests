@@ -1,6 +1,8 @@
 // These tests run the real main on a simulated network and clock.
+import net
 import tasks
-import server/scenarios { checkpoint, send_sigterm, write_bytes }
+import server/listener
+import server/scenarios { checkpoint, send_sigterm, wait, write_bytes }
 import /test/late_caller { Ending, LateCaller, send_napkins }
 
 fn with_server(scenario: fn()) {
@@ -1258,5 +1260,19 @@ test "a shutdown doesn't wait for an idle client" with scenarios {
     expect since.exit_codes() == [0]
     elapsed_ms = checkpoint().at - since.at
     expect elapsed_ms < 1000
+  })
+}
+
+test "a shutdown waits under four seconds for a caller who isn't reading" with scenarios {
+  with_server(() => {
+    socket = net.connect("127.0.0.1", scenarios.port)
+    var machine = listener.wrap_outgoing(socket.id(), 60s)
+    send_napkins(edit machine, 3)
+    wait(5m)
+
+    since = checkpoint()
+    send_sigterm()
+    expect since.exit_codes() == [0]
+    expect checkpoint().at - since.at < 4000
   })
 }
