@@ -136,7 +136,7 @@ The proofs are about the machine's own records: its setup, the plan, and a job's
 - **Commands.** A line that's taken is read as its words say, including a hoop's shape, sides and corner. `PLACE`'s angle is only tested. A line is only read as `unknown` if its first word isn't a command. A design with a bad line is never taken.
 - **Setup.** A setting changes only what it names, and no other command changes the setup, apart from `LOAD`'s one spool and an order's counts. A job under way has the plan of the hoop, design, placement and limits that are set, and the `BACKUP` count that's set.
 - **Refusals.** A command that's refused leaves the setup, the order and the job as they were. `ERR unknown` and `ERR line` also close the connection, and the machine goes with it.
-- **A job under way.** `SEW` and `CANCEL` are taken just when a job is under way, and otherwise get `missing`. A `CANCEL` that's taken leaves the job canceled. `BREAK` and `RETHREAD` are never taken without a job under way.
+- **A job under way.** A `SEW` or `CANCEL` with no mistake in its arguments is taken just when a job is under way, and otherwise gets `missing`. A `CANCEL` that's taken leaves the job canceled. `BREAK` and `RETHREAD` are never taken without a job under way.
 - **Sending again.** No job starts on a connection while its latest attempt at any setting is a refused one. A setting has to be sent again from when it's refused until it's taken, and no other line changes that. `PLAN` gets `resend` just when some setting has to be, and so does `START`, unless it gets `busy`. Which settings a refused line counts for, and the names in the reply, are only tested.
 - **The hoop.** Every stitch of a plan, including those that splitting adds, has cloth for 1 mm on each side, and a job sews only its plan's stitches. If a design is refused for the hoop, the place that's named is too close to it, and is that stitch or on the line that's sewn to it.
 - **Position.** A plan has the design's stitches in order and in their colors, with nothing between them but the even pieces of a stitch that's too long. Error never builds up. Along each axis, a stitch is within 0.05 mm of where `PLACE` puts it, given the angle's sine and cosine. A piece ends within 0.05 mm of its place on the line between two placed stitches, and the last piece ends exactly on the stitch.
