@@ -5,7 +5,7 @@ A simulated multi-needle embroidery machine, for testing job software without wa
     stet build
     tmp/main --listen 127.0.0.1:7070
 
-Each connection has its own machine, in memory. There's no sign-in, so listen only where you trust the callers.
+Each connection has its own machine, in memory, which is gone when the connection closes. There's no sign-in, so listen only where you trust the callers.
 
 ## An example
 This sews a gold L with a navy dot on a one-needle machine, and the gold breaks on its last stitch. Type the lines marked `>` into any TCP client.
@@ -95,7 +95,7 @@ A command is a line of words. The reply is `OK …`, or `ERR word explanation`, 
 | `PLACE x y degrees` | Turns the design counterclockwise about its own origin, and puts that origin at x y. It replaces the last `PLACE`. |
 | `SET MAX-STITCH length` | Longer stitches are split evenly. It starts at 70. |
 | `SET MAX-JUMP length` | Longer jumps are trimmed, as is every color change. It starts at 30. |
-| `ORDER count`, `ORDER NONE` | Begins an order for 1 to 1,000 good napkins, or goes back to having none. It replaces the last order and its counts. |
+| `ORDER count`, `ORDER NONE` | Begins an order for 1 to 1,000 good napkins, or goes back to having none. It replaces the last order and its counts, even if it's for the same number. |
 | `BACKUP count` | How many stitches the machine backs up after a break, from 1 to 20. It starts at 6. |
 | `PLAN` | Lists what `START` would sew, through a line `END`. |
 
@@ -110,7 +110,7 @@ A command is a line of words. The reply is `OK …`, or `ERR word explanation`, 
 | `CANCEL` | Abandons the job. |
 | `REPORT` | Lists every stroke of the latest job so far, through a line `END`. `sewn` counts the different stitches in the cloth, `resewn` the repeats, and `missed` the strokes with no thread. |
 | `SPOIL napkin` | Marks one of the order's napkins as spoiled, at any time after its job has ended. |
-| `TALLY` | Gives the order's counts, and then each napkin's as in its `REPORT`, through a line `END`. A napkin is `GOOD`, `SPOILED` or `SEWING`. `swaps` counts every `LOAD` taken since the `ORDER`. |
+| `TALLY` | Gives the order's counts, and then each napkin's as in its `REPORT`, through a line `END`. A napkin is `GOOD`, `SPOILED` or `SEWING`. `swaps` counts every `LOAD` taken since the `ORDER`, even between jobs or of the color that's already there. It doesn't count `NEEDLES`. |
 
 A job is under way from `START` until it's done or canceled, even while it's stopped for a swap or a break. When none is, `SEW`, `BREAK` and `CANCEL` get `ERR missing`, though a mistake in `SEW`'s count gets its own refusal first. `STATUS` and `REPORT` still describe the latest job.
 
@@ -118,7 +118,7 @@ The machine backs up `BACKUP` stitches from the one where it notices a break, bu
 
 The eight settings are `HOOP`, `NEEDLES`, `DESIGN`, `PLACE`, `MAX-STITCH`, `MAX-JUMP`, `ORDER` and `BACKUP`. One that's refused for any reason, even `busy`, has to be sent again, and only that same setting being taken, with any value, clears that. A refused `SET` counts for the limit that its second word names, or for both if it names neither. Until then, `START` and `PLAN` answer `ERR resend` and the names of all such settings in that order, as in `ERR resend NEEDLES PLACE`. That comes before `missing` and `hoop`, but after `usage` and `START`'s `busy`. A job under way carries on.
 
-In an order, each `START` begins the next napkin, numbered from 1, and the other settings may change between napkins. A napkin is good once its job is `DONE`. A canceled one is spoiled, unless the needle never went down, and then the next takes its number. The napkins left are the number ordered, less the good ones. When none is left, `START` and `PLAN` get `ERR complete`, until a `SPOIL` opens the order again. Otherwise `START` gets `ERR limit` once the order has 2,000 napkins. Both come after `resend` and before `hoop`.
+In an order, each `START` begins the next napkin, numbered from 1, and the other settings may change between napkins. A napkin is good once its job is `DONE`. A canceled one is spoiled if the needle went down at all, even with no thread. Otherwise the next takes its number. The napkins left are the number ordered, less the good ones. When none is left, `START` and `PLAN` get `ERR complete`, until a `SPOIL` opens the order again. Otherwise `START` gets `ERR limit` once the order has 2,000 napkins. Both come after `resend` and before `hoop`.
 
 To choose the spool that a swap gives up, the machine looks through the rest of this napkin, and then through the order's others that are left, taking them all to have this design. `PLAN` still lists one napkin, and its first line ends with `left=N order-swaps=K`, where K is the number of swaps that the N napkins left would take, from the spools that are on now.
 
@@ -126,7 +126,7 @@ The word after `ERR` is `usage`, `range`, `color`, `empty`, `limit`, `resend`, `
 
 You may send commands ahead of their replies. You keep your machine if, within 15 minutes of each command, you've read its reply and sent the next one, however much was waiting. A caller who neither reads nor sends is disconnected after about that long, and one who is silent partway through a line or a design after a minute. While replies are piled up, the server takes no more commands, so sending more doesn't earn more time, and a caller with much to send has to read as it sends. After `unknown` or `line`, or once you've closed your sending side, you have the same 15 minutes to read what's left.
 
-A job may have 500,000 stitches after splitting, 1,000 blocks of color, 64 needles and 10,000 breaks. A hoop may be 2 m across, and a coordinate up to 10 m. The server allows 160 MB for each connection, and takes as many as fit in half of its memory.
+A job may have 500,000 stitches after splitting, 1,000 blocks of color, 64 needles and 10,000 breaks. A hoop may be 2 m across, and a coordinate up to 10 m. The server allows 160 MB for each connection, however small its designs, and takes as many as fit in half of its memory. So a server with 1 GB takes three callers.
 
 ## What's proved
 These hold for every input. They don't rule out a panic: indexes and arithmetic are checked as the server runs, and a failed check ends that connection.
