@@ -4,25 +4,10 @@ import tasks
 import server/listener
 import server/scenarios { checkpoint, send_sigterm, wait, write_bytes }
 import /test/late_caller { Ending, LateCaller, send_napkins }
-
-fn with_server(scenario: fn()) {
-  scenarios.run(main, settings: ["--listen", "127.0.0.1:8090"], scenario)
+import ./scenes/helpers {
+  across, ask, begun, clean, complete, design_request, gold_and_navy_row, gold_row, no_job, row,
+  set_up, sew_napkin, three_colors, two_lines, with_server,
 }
-
-// Sends lines on the named connection, which stays open, and returns what arrives within a second.
-fn ask(lines: Str, connection: Str = "shop") -> Text {
-  write_bytes(connection, "{lines}\n", 1s).bytes().utf8_lossy().trim_suffix("\n")
-}
-
-// Takes the lines of the design with semicolons between them.
-fn design_request(design: Str) -> Text { "DESIGN\n{design.replace(";", "\n")}\nEND" }
-
-fn set_up(needles: Str, design: Str, connection: Str = "shop") {
-  lines = "HOOP ROUND 1000\nNEEDLES {needles}\n{design_request(design)}"
-  expect ask(lines, connection) == "OK\nOK\nOK"
-}
-
-const no_job = "ERR missing START has to come first"
 
 test "a hoop is a rectangle, an oval or a circle" with scenarios {
   with_server(() => {
@@ -178,9 +163,6 @@ test "every line between two stitches reaches the plan, and a blank one does not
   })
 }
 
-const three_colors =
-  "COLOR gold; STITCH 1 0; COLOR navy; STITCH 2 0; COLOR rose; STITCH 3 0; COLOR gold; STITCH 4 0"
-
 test "PLAN swaps spools when there are more colors than needles" with scenarios {
   with_server(() => {
     set_up("gold -", three_colors)
@@ -220,7 +202,7 @@ test "the spool that's kept may be one that only the last of 1,000 blocks needs"
 test "a job stops for each swap, until the right color is loaded" with scenarios {
   with_server(() => {
     set_up("gold navy", three_colors)
-    expect ask("SEW") == "ERR missing START has to come first"
+    expect ask("SEW") == no_job
     expect ask("START\nSEW 1") == "OK READY next=1\nOK READY next=2"
     expect ask("SEW") == "OK SWAP needle=2 remove=navy load=rose next=3"
     expect ask("LOAD 2 pink\nSEW") == "OK\nOK SWAP needle=2 remove=pink load=rose next=3"
@@ -240,7 +222,7 @@ test "a design that would hit the hoop doesn't start" with scenarios {
   with_server(() => {
     set_up("gold", "COLOR gold; STITCH 0 0; STITCH 0 490")
     expect ask("START") == "ERR hoop stitch 2 of the design needs the needle at 0 490"
-    expect ask("SEW") == "ERR missing START has to come first"
+    expect ask("SEW") == no_job
   })
 }
 
@@ -287,9 +269,6 @@ test "REPORT lists what has been sewn so far, with the needles that really did i
       """
   })
 }
-
-// Gold takes stitches 1 to 11, and navy 12 to 22.
-const two_lines = "COLOR gold; STITCH -350 0; STITCH 350 0; COLOR navy; STITCH -350 9; STITCH 350 9"
 
 test "a break is noticed late, and the machine backs up to before it" with scenarios {
   with_server(() => {
@@ -365,7 +344,7 @@ test "breaks at the first and last stitches are covered, each time they happen" 
     expect ask("SEW\nRETHREAD") == "OK BREAK needle=2 noticed=22 next=16\nOK"
     expect ask("BREAK 15") == "ERR range the stitch must be a whole number from 16 to 22"
     expect ask("BREAK 16 6") == "ERR range the delay must be a whole number from 0 to 5"
-    expect ask("SEW\nBREAK 22") == "OK DONE\nERR missing START has to come first"
+    expect ask("SEW\nBREAK 22") == "OK DONE\n{no_job}"
   })
 }
 
@@ -378,8 +357,7 @@ test "a job that's canceled before its break is noticed reports the gap" with sc
   })
 }
 
-// The design that most of the tests of refused settings begin with, and another customer's.
-const across = "COLOR gold; STITCH 0 0; STITCH 60 0"
+// Another customer's design, which a test can tell from `across`.
 const upward = "COLOR gold; STITCH 0 0; STITCH 0 40"
 
 test "a START behind a refused HOOP doesn't sew in the earlier hoop" with scenarios {
@@ -390,7 +368,7 @@ test "a START behind a refused HOOP doesn't sew in the earlier hoop" with scenar
       ERR range a hoop's size must be a whole number from 1 to 20000
       ERR resend HOOP
       ERR resend HOOP
-      ERR missing START has to come first
+      {no_job}
       """
     expect ask("HOOP ROUND 500\nSTART").starts_with("OK\nERR hoop ")
     expect ask("PLACE 0 0 0\nSTART") == "OK\nOK READY next=1"
@@ -719,12 +697,6 @@ test "an order needs no setup, and replaces the last one and its counts" with sc
   })
 }
 
-const clean = "resewn=0 missed=0 breaks=0"
-const complete = "ERR complete the order has all of its good napkins"
-
-// Starts and finishes a napkin that needs no help.
-fn sew_napkin() { expect ask("START\nSEW") == "OK READY next=1\nOK DONE" }
-
 // Takes the colors with spaces between them, and gives each one stitch.
 fn dots(colors: Str) -> Text {
   names = colors.words().list()
@@ -951,16 +923,6 @@ test "an order stops at 2,000 napkins, and is complete if the last was all that 
   })
 }
 
-// Stitches 10 apart along the x axis, from the `first` to the `last`.
-fn row(first: Int, last: Int) -> Text {
-  List.filled_by(last - first + 1, i => "STITCH {(first + i - 1) * 10} 0").join(";")
-}
-
-const gold_row = "COLOR gold; {row(1, 30)}"
-
-// The replies to a START and a BREAK.
-const begun = "OK READY next=1\nOK"
-
 // Returns the job's report.
 fn finish_after_break() -> Text {
   expect ask("RETHREAD\nSEW") == "OK\nOK DONE"
@@ -1010,7 +972,7 @@ test "BACKUP needs no setup, and never goes back past the first stitch" with sce
 
 test "a short BACKUP stays out of the color before, and saves its swaps" with scenarios {
   with_server(() => {
-    set_up("gold", "COLOR gold; {row(1, 10)}; COLOR navy; {row(11, 30)}")
+    set_up("gold", gold_and_navy_row)
     expect ask("BACKUP 2\nSTART\nBREAK 13 1") == "OK\n{begun}"
     expect ask("SEW") == "OK SWAP needle=1 remove=gold load=navy next=11"
     expect ask("LOAD 1 navy\nSEW") == "OK\nOK BREAK needle=1 noticed=14 next=12"
@@ -1137,7 +1099,7 @@ test "a job that's stopped for a swap or a break is still under way" with scenar
   swap = "OK SWAP needle=1 remove=gold load=navy next=11"
   stop = "OK BREAK needle=1 noticed=30 next=24"
   with_server(() => {
-    set_up("gold", "COLOR gold; {row(1, 10)}; COLOR navy; {row(11, 30)}")
+    set_up("gold", gold_and_navy_row)
     expect ask("START\nBREAK 30 0") == begun
     expect ask("SEW\nSEW") == "{swap}\n{swap}"
     expect ask("LOAD 1 navy\nSEW\nSEW") == "OK\n{stop}\n{stop}"
@@ -1153,7 +1115,7 @@ test "a job's commands need a job, and a job needs needles" with scenarios {
     }
 
     for command in ["STATUS", "REPORT", "SEW", "BREAK 1", "RETHREAD", "CANCEL"] {
-      expect ask(command) == "ERR missing START has to come first"
+      expect ask(command) == no_job
     }
   })
 }
