@@ -1,7 +1,130 @@
-// These tests run the real main on a simulated network and clock.
-import tasks
-import server/scenarios { checkpoint, send_sigterm, wait, write_bytes }
-import ./scenes/helpers { ask, design_request, set_up, two_lines, with_server }
+// A refused request gets one reply, and changes nothing but the settings to send again.
+import server/scenarios { write_bytes }
+import ./helpers { ask, design_request, set_up, two_lines, with_server }
+
+with scenarios
+
+const with_jump = "COLOR navy; STITCH 0 0; STITCH 90 0; JUMP; STITCH 90 20"
+
+// The eight settings, in order, with two requests that are valid for each.
+table Sample | word: Str    | first: Str                | second: Str {
+  hoop       | "HOOP"       | "HOOP ROUND 1000"         | "HOOP RECT 400 400"
+  needles    | "NEEDLES"    | "NEEDLES gold navy"       | "NEEDLES navy"
+  design     | "DESIGN"     | design_request(two_lines) | design_request(with_jump)
+  placement  | "PLACE"      | "PLACE 0 0 0"             | "PLACE 300 0 90"
+  max_stitch | "MAX-STITCH" | "SET MAX-STITCH 70"       | "SET MAX-STITCH 20"
+  max_jump   | "MAX-JUMP"   | "SET MAX-JUMP 30"         | "SET MAX-JUMP 5"
+  order      | "ORDER"      | "ORDER NONE"              | "ORDER 2"
+  backup     | "BACKUP"     | "BACKUP 6"                | "BACKUP 1"
+}
+
+// Each way to spoil one line of a request, that leaves the line's first word and any END alone.
+fn spoiled_forms(request: Str) -> List<List<u8>> {
+  lines = request.lines()
+  var forms = List<List<u8>>()
+  for index, line in lines {
+    if line == "END" { continue }
+    before = lines[..index].map(each => "{each}\n").join("")
+    after = lines[index + 1..].map(each => "{each}\n").join("")
+    for junk in [concat([[0xff]]), concat([[0]]), concat(["9".repeat(100)])] {
+      forms.push(concat([before, line, " ", junk, "\n", after]))
+      if line.contains(" ") { forms.push(concat([before, line, junk, "\n", after])) }
+    }
+  }
+
+  forms
+}
+
+fn expect_one_refusal(request: [u8], connection: Str = "shop") {
+  replies = write_bytes(connection, request, 1s).bytes().utf8_lossy()
+  expect replies.starts_with("ERR ") and replies.lines().size == 1
+}
+
+test "a mistake in any request's arguments gets one refusal, and the machine stays" {
+  settings: List<(Sample, Text)> = [
+    (:hoop, "HOOP ROUND 900"),
+    (:needles, "NEEDLES red"),
+    (:design, "DESIGN\nCOLOR red\nJUMP\nTRIM\nSTITCH 1 1\nEND"),
+    (:placement, "PLACE 9 9 9"),
+    (:max_stitch, "SET MAX-STITCH 9"),
+    (:max_jump, "SET MAX-JUMP 9"),
+    (:order, "ORDER 9"),
+    (:backup, "BACKUP 9"),
+  ]
+  requests = [
+    "PLAN",
+    "START",
+    "SEW 1",
+    "STATUS",
+    "LOAD 1 red",
+    "BREAK 1 1",
+    "RETHREAD",
+    "CANCEL",
+    "REPORT",
+    "SPOIL 1",
+    "TALLY",
+  ]
+  with_server(() => {
+    set_up("gold navy", two_lines)
+    before = ask("STATUS\nPLAN")
+    for (sample, request) in settings {
+      for form in spoiled_forms(request) {
+        expect_one_refusal(form)
+        expect ask("PLAN\n{sample.first}") == "ERR resend {sample.word}\nOK"
+        expect ask("STATUS\nPLAN") == before
+      }
+    }
+
+    for request in requests {
+      for form in spoiled_forms(request) {
+        expect_one_refusal(form)
+        expect ask("STATUS\nPLAN") == before
+      }
+    }
+  })
+}
+
+// ## A clumsy caller beside a careful one
+
+fn is_sewing() -> Bool {
+  ask("STATUS", "careful").words().list() is ["OK", "READY" | "SWAP" | "BREAK", ..]
+}
+
+// The clumsy caller sends every request, and the careful one leaves out the settings that are
+// refused. `refused` has the settings whose latest attempt was one of those.
+data Callers { refused: Set<Sample> = Set() }
+
+fn Callers.send_bad_setting(edit self, request: [u8], counts_for: [Sample]) {
+  expect_one_refusal(request, "clumsy")
+  @refused.extend(counts_for)
+}
+
+fn Callers.send_setting(edit self, sample: Sample, request: Str) {
+  if is_sewing() {
+    expect ask(request, "clumsy") == "ERR busy a job is under way, so finish it or CANCEL it"
+    @refused.add(sample)
+  } else {
+    for caller in ["careful", "clumsy"] { expect ask(request, caller) == "OK" }
+    @refused.swap_remove(sample)
+  }
+}
+
+fn Callers.send_command(self, command: Str) {
+  names = Sample.all.filter(sample => @refused.has(sample)).map(sample => sample.word)
+  if not names.is_empty() and (command == "PLAN" or (command == "START" and not is_sewing())) {
+    expect ask(command, "clumsy") == "ERR resend {names.join(" ")}"
+  } else {
+    expect ask(command, "clumsy") == ask(command, "careful")
+  }
+}
+
+fn Callers.compare(self) {
+  for command in ["STATUS", "REPORT", "PLAN", "TALLY"] { @send_command(command) }
+}
+
+fn Callers.resend(edit self) {
+  for sample in @refused.keys() { @send_setting(sample, sample.first) }
+}
 
 // Each of these is refused in every state.
 const bad_settings: List<(Sample, Text)> = [
@@ -26,8 +149,7 @@ const bad_commands: List<Text> = [
   "SPOIL 0",
 ]
 
-test "a caller whose commands are refused sews the same napkin as one who didn't send them"
-    with scenarios {
+test "a caller whose commands are refused sews the same napkin as one who didn't send them" {
   // A refused setting keeps PLAN from being compared until the job ends, so one run sends none.
   sends_settings = each(false, true)
   busy: List<(Sample, Text)> = [
@@ -81,125 +203,7 @@ test "a caller whose commands are refused sews the same napkin as one who didn't
   })
 }
 
-// Each way to spoil one line of a request, that leaves the line's first word and any END alone.
-fn spoiled_forms(request: Str) -> List<List<u8>> {
-  lines = request.lines()
-  var forms = List<List<u8>>()
-  for index, line in lines {
-    if line == "END" { continue }
-    before = lines[..index].map(each => "{each}\n").join("")
-    after = lines[index + 1..].map(each => "{each}\n").join("")
-    for junk in [concat([[0xff]]), concat([[0]]), concat(["9".repeat(100)])] {
-      forms.push(concat([before, line, " ", junk, "\n", after]))
-      if line.contains(" ") { forms.push(concat([before, line, junk, "\n", after])) }
-    }
-  }
-
-  forms
-}
-
-fn expect_one_refusal(request: [u8], connection: Str = "shop") {
-  replies = write_bytes(connection, request, 1s).bytes().utf8_lossy()
-  expect replies.starts_with("ERR ") and replies.lines().size == 1
-}
-
-test "a mistake in any request's arguments gets one refusal, and the machine stays" with scenarios {
-  settings: List<(Sample, Text)> = [
-    (:hoop, "HOOP ROUND 900"),
-    (:needles, "NEEDLES red"),
-    (:design, "DESIGN\nCOLOR red\nJUMP\nTRIM\nSTITCH 1 1\nEND"),
-    (:placement, "PLACE 9 9 9"),
-    (:max_stitch, "SET MAX-STITCH 9"),
-    (:max_jump, "SET MAX-JUMP 9"),
-    (:order, "ORDER 9"),
-    (:backup, "BACKUP 9"),
-  ]
-  requests = [
-    "PLAN",
-    "START",
-    "SEW 1",
-    "STATUS",
-    "LOAD 1 red",
-    "BREAK 1 1",
-    "RETHREAD",
-    "CANCEL",
-    "REPORT",
-    "SPOIL 1",
-    "TALLY",
-  ]
-  with_server(() => {
-    set_up("gold navy", two_lines)
-    before = ask("STATUS\nPLAN")
-    for (sample, request) in settings {
-      for form in spoiled_forms(request) {
-        expect_one_refusal(form)
-        expect ask("PLAN\n{sample.first}") == "ERR resend {sample.word}\nOK"
-        expect ask("STATUS\nPLAN") == before
-      }
-    }
-
-    for request in requests {
-      for form in spoiled_forms(request) {
-        expect_one_refusal(form)
-        expect ask("STATUS\nPLAN") == before
-      }
-    }
-  })
-}
-
-const with_jump = "COLOR navy; STITCH 0 0; STITCH 90 0; JUMP; STITCH 90 20"
-
-// The eight settings, in order, with two requests that are valid for each.
-table Sample | word: Str    | first: Str                | second: Str {
-  hoop       | "HOOP"       | "HOOP ROUND 1000"         | "HOOP RECT 400 400"
-  needles    | "NEEDLES"    | "NEEDLES gold navy"       | "NEEDLES navy"
-  design     | "DESIGN"     | design_request(two_lines) | design_request(with_jump)
-  placement  | "PLACE"      | "PLACE 0 0 0"             | "PLACE 300 0 90"
-  max_stitch | "MAX-STITCH" | "SET MAX-STITCH 70"       | "SET MAX-STITCH 20"
-  max_jump   | "MAX-JUMP"   | "SET MAX-JUMP 30"         | "SET MAX-JUMP 5"
-  order      | "ORDER"      | "ORDER NONE"              | "ORDER 2"
-  backup     | "BACKUP"     | "BACKUP 6"                | "BACKUP 1"
-}
-
-// The clumsy caller sends every request, and the careful one leaves out the settings that are
-// refused. `refused` has the settings whose latest attempt was one of those.
-data Callers { refused: Set<Sample> = Set() }
-
-fn Callers.send_bad_setting(edit self, request: [u8], counts_for: [Sample]) {
-  expect_one_refusal(request, "clumsy")
-  @refused.extend(counts_for)
-}
-
-fn Callers.send_setting(edit self, sample: Sample, request: Str) {
-  if is_sewing() {
-    expect ask(request, "clumsy") == "ERR busy a job is under way, so finish it or CANCEL it"
-    @refused.add(sample)
-  } else {
-    for caller in ["careful", "clumsy"] { expect ask(request, caller) == "OK" }
-    @refused.swap_remove(sample)
-  }
-}
-
-fn Callers.send_command(self, command: Str) {
-  names = Sample.all.filter(sample => @refused.has(sample)).map(sample => sample.word)
-  if not names.is_empty() and (command == "PLAN" or (command == "START" and not is_sewing())) {
-    expect ask(command, "clumsy") == "ERR resend {names.join(" ")}"
-  } else {
-    expect ask(command, "clumsy") == ask(command, "careful")
-  }
-}
-
-fn Callers.compare(self) {
-  for command in ["STATUS", "REPORT", "PLAN", "TALLY"] { @send_command(command) }
-}
-
-fn Callers.resend(edit self) {
-  for sample in @refused.keys() { @send_setting(sample, sample.first) }
-}
-
-fn is_sewing() -> Bool {
-  ask("STATUS", "careful").words().list() is ["OK", "READY" | "SWAP" | "BREAK", ..]
-}
+// ## The same two callers, with generated requests
 
 const vague_sets = ["SET", "SET MAXSTITCH 40", "SET max-jump 9", "SET 9 MAX-JUMP", "SET HOOP 500"]
 
@@ -240,7 +244,7 @@ fn Callers.make(edit self, move: Move) {
 test "no job starts until each refused setting is taken, and a refusal changes nothing else" (
   is_set_up: Bool,
   moves: Moves,
-) with scenarios {
+) {
   with_server(() => {
     var callers = Callers {}
     if is_set_up {
