@@ -4,13 +4,15 @@ import ./helpers { ask, design_request, set_up, two_lines, with_server }
 
 with scenarios
 
-const with_jump = "COLOR navy; STITCH 0 0; STITCH 90 0; JUMP; STITCH 90 20"
+// This has every kind of line that a design can.
+const every_line = "COLOR navy; STITCH 0 0; STITCH 90 0; JUMP; STITCH 90 20; TRIM; STITCH 80 20"
 
-// The eight settings, in order, with two requests that are valid for each.
+// The eight settings, in order, with two requests that are valid for each. The first ones are the
+// setup that the tests begin with, and each second one changes it.
 table Sample | word: Str    | first: Str                | second: Str {
   hoop       | "HOOP"       | "HOOP ROUND 1000"         | "HOOP RECT 400 400"
   needles    | "NEEDLES"    | "NEEDLES gold navy"       | "NEEDLES navy"
-  design     | "DESIGN"     | design_request(two_lines) | design_request(with_jump)
+  design     | "DESIGN"     | design_request(two_lines) | design_request(every_line)
   placement  | "PLACE"      | "PLACE 0 0 0"             | "PLACE 300 0 90"
   max_stitch | "MAX-STITCH" | "SET MAX-STITCH 70"       | "SET MAX-STITCH 20"
   max_jump   | "MAX-JUMP"   | "SET MAX-JUMP 30"         | "SET MAX-JUMP 5"
@@ -18,8 +20,8 @@ table Sample | word: Str    | first: Str                | second: Str {
   backup     | "BACKUP"     | "BACKUP 6"                | "BACKUP 1"
 }
 
-// Each way to spoil one line of a request, that leaves the line's first word and any END alone.
-fn spoiled_forms(request: Str) -> List<List<u8>> {
+// Each way to mangle one line of a request, that leaves the line's first word and any END alone.
+fn mangled_forms(request: Str) -> List<List<u8>> {
   lines = request.lines()
   var forms = List<List<u8>>()
   for index, line in lines {
@@ -41,16 +43,6 @@ fn expect_one_refusal(request: [u8], connection: Str = "shop") {
 }
 
 test "a mistake in any request's arguments gets one refusal, and the machine stays" {
-  settings: List<(Sample, Text)> = [
-    (:hoop, "HOOP ROUND 900"),
-    (:needles, "NEEDLES red"),
-    (:design, "DESIGN\nCOLOR red\nJUMP\nTRIM\nSTITCH 1 1\nEND"),
-    (:placement, "PLACE 9 9 9"),
-    (:max_stitch, "SET MAX-STITCH 9"),
-    (:max_jump, "SET MAX-JUMP 9"),
-    (:order, "ORDER 9"),
-    (:backup, "BACKUP 9"),
-  ]
   requests = [
     "PLAN",
     "START",
@@ -67,8 +59,8 @@ test "a mistake in any request's arguments gets one refusal, and the machine sta
   with_server(() => {
     set_up("gold navy", two_lines)
     before = ask("STATUS\nPLAN")
-    for (sample, request) in settings {
-      for form in spoiled_forms(request) {
+    for sample in Sample.all {
+      for form in mangled_forms(sample.first) + mangled_forms(sample.second) {
         expect_one_refusal(form)
         expect ask("PLAN\n{sample.first}") == "ERR resend {sample.word}\nOK"
         expect ask("STATUS\nPLAN") == before
@@ -76,7 +68,7 @@ test "a mistake in any request's arguments gets one refusal, and the machine sta
     }
 
     for request in requests {
-      for form in spoiled_forms(request) {
+      for form in mangled_forms(request) {
         expect_one_refusal(form)
         expect ask("STATUS\nPLAN") == before
       }
@@ -152,16 +144,6 @@ const bad_commands: List<Text> = [
 test "a caller whose commands are refused sews the same napkin as one who didn't send them" {
   // A refused setting keeps PLAN from being compared until the job ends, so one run sends none.
   sends_settings = each(false, true)
-  busy: List<(Sample, Text)> = [
-    (:hoop, "HOOP ROUND 900"),
-    (:needles, "NEEDLES - -"),
-    (:design, "DESIGN\nCOLOR red\nSTITCH 0 0\nEND"),
-    (:placement, "PLACE 9 9 9"),
-    (:max_stitch, "SET MAX-STITCH 9"),
-    (:max_jump, "SET MAX-JUMP 9"),
-    (:order, "ORDER 9"),
-    (:backup, "BACKUP 9"),
-  ]
 
   // Each step has a command that's taken, and those that its state then refuses.
   steps: List<(Text, List<Text>)> = [
@@ -191,8 +173,8 @@ test "a caller whose commands are refused sews the same napkin as one who didn't
       }
 
       if is_sewing() {
-        for (sample, request) in busy {
-          callers.send_setting(sample, request)
+        for sample in Sample.all {
+          callers.send_setting(sample, sample.second)
           callers.compare()
         }
       } else {
@@ -215,7 +197,7 @@ const other_commands = [
 // A u8 chooses from a list.
 type Move =
   | set(Sample, is_first: Bool)
-  | spoil(Sample, u8)
+  | mangle(Sample, u8)
   | vague_set(u8)
   | resend
   | start
@@ -227,8 +209,8 @@ fn Callers.make(edit self, move: Move) {
   match move {
     :set(sample, is_first) =>
       @send_setting(sample, if is_first { sample.first } else { sample.second })
-    :spoil(sample, choice) => {
-      forms = spoiled_forms(sample.second)
+    :mangle(sample, choice) => {
+      forms = mangled_forms(sample.second)
       @send_bad_setting(forms[choice % forms.size], [sample])
     }
     :vague_set(choice) =>
