@@ -6,6 +6,7 @@ import server/listener { Connection }
 import ./client { check, next_line }
 
 const stitches = 10_000  // A napkin's replies come to 164 KB.
+const napkin_request = "START\nSEW\nREPORT\n"
 
 // What the caller does after it has sent the napkins. All but the first end the connection.
 pub type Ending = stays | closes_sending | mistypes | sends_long_line
@@ -45,13 +46,29 @@ pub fn LateCaller.call(self, port: net.Port) {
   }
 }
 
-pub fn send_napkins(edit machine: Connection, napkins: Size) {
-  design = "DESIGN\nCOLOR gold\n{"STITCH 0 0\nSTITCH 50 0\n".repeat(stitches / 2)}END"
-  for setting in ["HOOP ROUND 3000", "NEEDLES gold", "ORDER 120", design] {
-    check(edit machine, setting, "OK")
-  }
+// Closes its sending side in the middle of a design, which gets no reply, and then reads late.
+pub fn leave_design_unfinished(port: net.Port) {
+  socket = net.connect("127.0.0.1", port)
+  var machine = listener.wrap_outgoing(socket.id(), 60s)
+  set_up_napkin(edit machine)
+  send_now(edit machine, "{napkin_request.repeat(2)}DESIGN\nCOLOR gold\n")
+  Net.shutdown(socket)
 
-  send_now(edit machine, "START\nSEW\nREPORT\n".repeat(napkins))
+  _ = tasks.sleep(5s)
+  for _ in 0..2 { read_napkin(edit machine, slow_until: Clock.monotonic()) }
+  extra = machine.read_some(100) catch :closed { return }
+  panic("expected the connection to close, but got {extra.utf8_lossy()}")
+}
+
+pub fn send_napkins(edit machine: Connection, napkins: Size) {
+  set_up_napkin(edit machine)
+  check(edit machine, "ORDER 120", "OK")
+  send_now(edit machine, napkin_request.repeat(napkins))
+}
+
+fn set_up_napkin(edit machine: Connection) {
+  design = "DESIGN\nCOLOR gold\n{"STITCH 0 0\nSTITCH 50 0\n".repeat(stitches / 2)}END"
+  for setting in ["HOOP ROUND 3000", "NEEDLES gold", design] { check(edit machine, setting, "OK") }
 }
 
 fn send_now(edit machine: Connection, lines: Str) {

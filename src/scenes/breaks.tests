@@ -53,6 +53,16 @@ test "when breaks overlap, the stop names the one that's noticed first" {
   })
 }
 
+test "a break where the thread is already broken waits for the next pass" {
+  with_server(() => {
+    set_up("gold", gold_row)
+    expect ask("START\nBREAK 10 3\nBREAK 11 0") == "{begun}\nOK"
+    expect ask("SEW") == "OK BREAK needle=1 noticed=13 next=7"
+    expect ask("RETHREAD\nSEW") == "OK\nOK BREAK needle=1 noticed=11 next=5"
+    expect finish_after_break().starts_with("OK stitches=30 sewn=30 resewn=9 missed=5 breaks=2\n")
+  })
+}
+
 test "backing up over a swap asks for the old spool again" {
   with_server(() => {
     set_up("gold", two_lines)
@@ -88,6 +98,23 @@ test "a job that's canceled before its break is noticed reports the gap" {
     _ = ask("START\nBREAK 3\nSEW 4\nCANCEL")
     expect ask("REPORT").starts_with("OK stitches=22 sewn=2 resewn=0 missed=2 breaks=1\n")
     expect ask("START\nSEW") == "OK READY next=1\nOK DONE"
+  })
+}
+
+test "a LOAD doesn't end a stop for a break, and a CANCEL leaves no break for the next job" {
+  stop = "OK BREAK needle=1 noticed=10 next=4"
+  with_server(() => {
+    set_up("gold", gold_row)
+    expect ask("ORDER 1\nSTART\nBREAK 10 0\nBREAK 20 0") == "OK\n{begun}\nOK"
+    expect ask("SEW\nLOAD 1 gold\nSEW") == "{stop}\nOK\n{stop}"
+    expect ask("CANCEL\nRETHREAD") == "OK\nERR threaded the machine hasn't stopped for a break"
+    sew_napkin()
+    expect ask("TALLY") == """
+      OK ordered=1 good=1 spoiled=1 left=0 swaps=1
+      NAPKIN 1 SPOILED sewn=9 resewn=0 missed=1 breaks=1
+      NAPKIN 2 GOOD sewn=30 {clean}
+      END
+      """
   })
 }
 

@@ -3,7 +3,7 @@ import net
 import tasks
 import server/listener
 import server/scenarios { checkpoint, send_sigterm, wait, write_bytes }
-import /test/late_caller { Ending, LateCaller, send_napkins }
+import /test/late_caller { Ending, LateCaller, leave_design_unfinished, send_napkins }
 import ./helpers { ask, set_up, with_server }
 
 with scenarios
@@ -33,6 +33,20 @@ test "a line that isn't a command, or is too long, closes the connection" {
     expect long.bytes() == "ERR line a line may have 8192 bytes\n"
     expect long.is_closed()
   })
+}
+
+test "a line may have 8,192 bytes, and no more" {
+  with_server(() => {
+    expect ask("HOOP ROUND 1000".pad_end(8_192)) == "OK"
+
+    long = write_bytes("shop", "{"HOOP ROUND 1000".pad_end(8_193)}\n", 1s)
+    expect long.bytes() == "ERR line a line may have 8192 bytes\n"
+    expect long.is_closed()
+  })
+}
+
+test "a caller who stops sending partway through a design gets its earlier replies" {
+  with_server(() => { expect leave_design_unfinished(scenarios.port) succeeds })
 }
 
 test "a caller may be idle for 15 minutes, but only for one partway through a design" {

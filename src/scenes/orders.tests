@@ -182,6 +182,13 @@ test "a SPOIL of a word that isn't a number gets usage, with an order or without
   })
 }
 
+test "a SPOIL of a number that no napkin could have gets range, even with no order" {
+  with_server(() => {
+    for number in ["1.5", "9".repeat(23)] { expect ask("SPOIL {number}").starts_with("ERR range ") }
+    expect ask("SPOIL 0") == no_order
+  })
+}
+
 // ## An order's swaps
 
 test "in an order, the spool that's kept is the one that the next napkin needs first" {

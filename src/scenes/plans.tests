@@ -1,6 +1,6 @@
 // Placing a design in the hoop, and splitting and trimming its stitches.
 import server/scenarios
-import ./helpers { ask, no_job, set_up, with_server }
+import ./helpers { ask, design_request, gold_row, no_job, set_up, with_server }
 
 with scenarios
 
@@ -99,6 +99,27 @@ test "stitches are split at 7 mm, or at the length that's set" {
     expect ask("PLAN").contains("STITCH 1 0 0\nSTITCH 2 70 0\nSTITCH 3 140 0\n")
     expect ask("SET MAX-STITCH 140\nPLAN").contains("STITCH 1 0 0\nSTITCH 2 140 0\n")
     expect ask("SET MAX-STITCH 1") == "ERR range MAX-STITCH must be a whole number from 2 to 100000"
+  })
+}
+
+test "a piece that ends halfway between two units rounds up or to the right" {
+  square = "COLOR gold; STITCH 0 0; STITCH -15 0; STITCH -15 -15; STITCH 0 -15"
+  with_server(() => {
+    set_up("gold", gold_row)
+    expect ask("SET MAX-STITCH 10\n{design_request(square)}") == "OK\nOK"
+    expect ask("PLAN") == """
+      OK stitches=7 trims=1 swaps=0
+      NEEDLE 1 gold
+      STITCH 1 0 0
+      STITCH 2 -7 0
+      STITCH 3 -15 0
+      STITCH 4 -15 -7
+      STITCH 5 -15 -15
+      STITCH 6 -7 -15
+      STITCH 7 0 -15
+      TRIM
+      END
+      """
   })
 }
 

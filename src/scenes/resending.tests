@@ -42,6 +42,16 @@ test "a design with a name after DESIGN is refused, and has to be sent again" {
   })
 }
 
+test "a HOOP inside a design is a bad line, and only DESIGN has to be sent again" {
+  with_server(() => {
+    set_up("gold", gold_row)
+    expect ask(design_request("COLOR gold;HOOP ROUND 100;STITCH 0 0"))
+      == "ERR usage COLOR name | STITCH x y | JUMP | TRIM | END (line 2 of the design)"
+    expect ask("START") == "ERR resend DESIGN"
+    expect ask("{design_request(gold_row)}\nSTART") == "OK\nOK READY next=1"
+  })
+}
+
 test "a design that's refused as busy has to be sent again after the job" {
   with_server(() => {
     set_up("gold", across)

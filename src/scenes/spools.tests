@@ -1,6 +1,6 @@
 // Colors, LOAD and the swaps of one job. orders.tests has those of a whole order.
 import server/scenarios { write_bytes }
-import ./helpers { ask, no_job, set_up, three_colors, two_lines, with_server }
+import ./helpers { ask, gold_row, no_job, set_up, three_colors, two_lines, with_server }
 
 with scenarios
 
@@ -56,6 +56,15 @@ test "a job stops for each swap, until the right color is loaded" {
 
     // The next napkin begins with the spools that the last one left.
     expect ask("START\nSEW") == "OK READY next=1\nOK SWAP needle=2 remove=pink load=navy next=2"
+  })
+}
+
+test "colors that differ only in their capitals are different threads" {
+  with_server(() => {
+    set_up("gold", gold_row)
+    expect ask("NEEDLES Gold\nSTART") == "OK\nOK SWAP needle=1 remove=Gold load=gold next=1"
+    expect ask("LOAD 1 GOLD\nSEW") == "OK\nOK SWAP needle=1 remove=GOLD load=gold next=1"
+    expect ask("LOAD 1 gold\nSEW") == "OK\nOK DONE"
   })
 }
 
