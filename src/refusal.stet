@@ -3,7 +3,6 @@ import ./geometry { Point }
 // Why a command was refused. A refused command changes nothing, except that a setting has to be
 // sent again.
 pub type Refusal =
-  | unknown
   | usage(form: Text)
   | range(what: Text, low: Int, high: Int)
   | bad_angle
@@ -20,11 +19,14 @@ pub type Refusal =
   | busy
   | mid_thread
   | no_alarm
+  // The connection is closed after these three.
+  | unknown
+  | long_line(max_size: Int)
+  | full
 
 // The first word is for programs, as are the names after `resend`. The rest is for people.
 pub fn Refusal.explain(self) -> Text {
   match self {
-    :unknown => "unknown command"
     :usage(form) => "usage {form}"
     :range(what, low, high) => "range {what} must be a whole number from {low} to {high}"
     :bad_angle => "range an angle must be from -360 to 360, with at most two decimals"
@@ -41,5 +43,11 @@ pub fn Refusal.explain(self) -> Text {
     :busy => "busy a job is under way, so finish it or CANCEL it"
     :mid_thread => "busy a spool can only be changed where the thread is trimmed"
     :no_alarm => "threaded the machine hasn't stopped for a break"
+    :unknown => "unknown command"
+    :long_line(max_size) => "line a line may have {max_size} bytes"
+    :full => "full the server has no room"
   }
 }
+
+// The whole reply, with its newline.
+pub fn Refusal.reply(self) -> Text { "ERR {@explain()}\n" }

@@ -15,6 +15,7 @@ const max_line_size = 8_192
 const listing_bytes_per_stitch = 64  // This leaves room for the text to grow.
 const strokes_per_turn = 2_000       // These take under a millisecond.
 const delivery_check_interval = 50ms
+const full_reply = Refusal.full.reply()  // This is made ahead, since memory may have run out.
 
 // A machine is lost with its connection, so a caller may take a while to read its replies, and to
 // think between commands.
@@ -31,9 +32,7 @@ pub const options: listener.Options = listener.Options {
 
 pub fn handle_connection(edit connection: Connection) {
   answer_commands(edit connection) catch reason {
-    if reason is :too_long {
-      connection.send("ERR line a line may have {max_line_size} bytes\n")
-    }
+    if reason is :too_long { connection.send(Refusal.long_line(max_line_size).reply()) }
 
     // A caller who has closed its sending side may still be reading.
     if reason is :too_long | :closed { deliver_replies(edit connection) }
@@ -92,7 +91,7 @@ fn answer_commands(edit connection: Connection) {
     if line.trim().is_empty() { continue }
 
     var reply = answer(edit machine, line, edit connection) catch Refusal(refusal) {
-      connection.send("ERR {refusal.explain()}\n")
+      connection.send(refusal.reply())
 
       // The client may be speaking another protocol, so its later lines mustn't run as commands.
       if refusal is :unknown { return }
@@ -276,7 +275,7 @@ fn read_design_line(edit connection: Connection) -> List<u8>? {
 
 pub fn send_goodbye(socket: net.Conn, reason: listener.EndReason) {
   match reason {
-    :full => _ = Net.write(socket, "ERR full the server has no room\n")
+    :full => _ = Net.write(socket, full_reply)
     :too_long | :draining | :idle | :stopped(_) | :closed | :aborted => {}
   }
 }
