@@ -6,7 +6,7 @@ import cli
 import net
 import tasks
 import server/listener
-import ./talk
+import ./connections
 
 data Options is cli.Cli {
   listen: net.Address,  // where clients connect
@@ -18,10 +18,10 @@ fn main() {
   has_listened = listener.serve(
     address.host,
     address.port,
-    talk.options,
+    connections.options,
     port => Console.line("listening on {address.line_with_port(port)}"),
-    connection => talk.handle_connection(edit connection),
-    talk.send_goodbye,
+    connection => connections.handle_connection(edit connection),
+    connections.send_goodbye,
   )
   if not has_listened { tasks.quit(1) }
 }
