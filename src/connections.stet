@@ -12,8 +12,9 @@
 import net
 import tasks
 import server/listener { Connection }
+import ./reading { max_line_size }
 import ./refusal { Refusal }
-import ./talk { answer_commands, max_line_size }
+import ./talk { answer_commands }
 
 const delivery_check_interval = 50ms
 const full_reply = Refusal.full.reply()  // This is made ahead, since memory may have run out.

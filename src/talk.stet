@@ -1,16 +1,15 @@
 // Answers one caller's commands in turn, on a machine of its own.
 import tasks
 import server/listener { Connection }
-import ./design { Design, Draft }
 import ./job { Job }
 import ./machine {
   is_canceled, keeps_setup_and_job, loads_spool, Machine, SettingName, spoils_napkin, takes_setting,
 }
 import ./protocol { attempted_settings, Command }
+import ./reading { max_line_size, parse_or_skip, read_design }
 import ./refusal { Refusal }
 import ./replies
 
-pub const max_line_size = 8_192
 const listing_bytes_per_stitch = 64  // This leaves room for the text to grow.
 const strokes_per_turn = 2_000       // These take under a millisecond.
 
@@ -66,17 +65,6 @@ fn answer(edit machine: Machine, line: [u8], edit connection: Connection) -> Tex
 
   run(edit machine, parse_or_skip(line, edit connection), edit connection) catch Refusal(refusal) {
     machine.note_refused(attempted_settings(line))
-    fail refusal
-  }
-}
-
-// A caller sends a design's lines without waiting, so they still come if DESIGN itself is refused.
-fn parse_or_skip(line: [u8], edit connection: Connection) -> Command {
-  protocol.parse_command(line) catch refusal {
-    if protocol.begins_design(line) {
-      while read_design_line(edit connection) is not none {}
-    }
-
     fail refusal
   }
 }
@@ -178,38 +166,4 @@ fn sew_in_turns(edit machine: Machine, count: Size) {
     // Even in a shutdown the rest is sewn, so that the reply is never for just part of the count.
     _ = tasks.yield_now()
   }
-}
-
-// Reads through END even after a bad line, so that the rest isn't taken for commands.
-fn read_design(edit connection: Connection) -> Design {
-  // A design with a bad line is never taken, since it would be sewn with that line left out.
-  claim if succeeds {
-    protocol.parse_instruction never failed and Draft.add never failed
-  }
-
-  var draft = Draft(), refusal: Refusal? = none, line_number = 0
-  loop {
-    // A bad line is remembered until END.
-    invariant if refusal is none {
-      protocol.parse_instruction never failed and Draft.add never failed
-    }
-
-    line = read_design_line(edit connection) else break
-    line_number += 1
-    if line.trim().is_empty() or refusal is not none { continue }
-
-    draft.add(protocol.parse_instruction(line)) catch problem {
-      refusal = :in_design(line_number, problem.explain())
-    }
-  }
-
-  if refusal is some(first) { fail first }
-  draft.finish()
-}
-
-// Returns none at END.
-fn read_design_line(edit connection: Connection) -> List<u8>? {
-  if not tasks.yield_now() { fail listener.EndReason.aborted }
-  line = connection.read_line(max_line_size)
-  if line.trim() == "END" { none } else { line }
 }
