@@ -1,7 +1,10 @@
 // Runs one command on a machine, and returns its reply.
 import tasks
 import server/listener { Connection }
-import ./machine { is_canceled, loads_spool, Machine, spoils_napkin, takes_setting }
+import ./machine {
+  is_canceled, keeps_settings_but_rack_and_order, loads_spool, Machine, spoils_napkin,
+  takes_setting,
+}
 import ./protocol { Command }
 import ./reading { read_design }
 import ./refusal { Refusal }
@@ -33,9 +36,10 @@ pub fn run(edit machine: Machine, take command: Command, edit connection: Connec
       :set(setting) => takes_setting(old machine, machine, setting)
       :design =>
         machine.design is some(design) and takes_setting(old machine, machine, :design(design))
-      :load(needle, color) =>
-        keeps_layout(old machine, machine) and loads_spool(old machine, machine, needle, color)
-      else => keeps_layout(old machine, machine) and machine.rack == old machine.rack
+      :load(needle, color) => keeps_settings_but_rack_and_order(old machine, machine)
+        and loads_spool(old machine, machine, needle, color)
+      else =>
+        keeps_settings_but_rack_and_order(old machine, machine) and machine.rack == old machine.rack
     }
   }
 
@@ -86,14 +90,6 @@ spec fn works_on_job(command: Command) -> Bool {
     :sew(_) | :break_thread(..) | :rethread | :cancel => true
     :set(_) | :design | :plan | :start | :load(..) | :status | :report | :spoil(_) | :tally => false
   }
-}
-
-spec fn keeps_layout(before: Machine, after: Machine) -> Bool {
-  after.hoop == before.hoop
-    and after.design == before.design
-    and after.placement == before.placement
-    and after.limits == before.limits
-    and after.backup == before.backup
 }
 
 fn sew_in_turns(edit machine: Machine, count: Size) {

@@ -141,9 +141,19 @@ pub fn Machine.set(edit self, take setting: Setting) {
   }
 }
 
-// Whether nothing has changed but `to_resend`.
-pub spec fn keeps_setup_and_job(before: Machine, after: Machine) -> Bool {
+// Whether every setting, the order and the job are as they were.
+pub spec fn keeps_all_but_to_resend(before: Machine, after: Machine) -> Bool {
   identical(after, Machine { ..before, to_resend: after.to_resend })
+}
+
+// Whether the six settings that only their own commands change are as they were. The job may have
+// moved on.
+pub spec fn keeps_settings_but_rack_and_order(before: Machine, after: Machine) -> Bool {
+  after.hoop == before.hoop
+    and after.design == before.design
+    and after.placement == before.placement
+    and after.limits == before.limits
+    and after.backup == before.backup
 }
 
 pub fn Machine.note_refused(edit self, names: [SettingName]) { @to_resend.extend(names) }

@@ -3,7 +3,7 @@ import tasks
 import server/listener { Connection }
 import ./commands { run }
 import ./job { Job }
-import ./machine { keeps_setup_and_job, Machine, SettingName }
+import ./machine { keeps_all_but_to_resend, Machine, SettingName }
 import ./protocol { attempted_settings }
 import ./reading { max_line_size, parse_or_skip }
 import ./refusal { Refusal }
@@ -47,7 +47,7 @@ spec fn is_settled(name: SettingName) -> Bool {
 }
 
 fn answer(edit machine: Machine, line: [u8], edit connection: Connection) -> Text {
-  claim if fails { keeps_setup_and_job(old machine, machine) }
+  claim if fails { keeps_all_but_to_resend(old machine, machine) }
 
   // A setting has to be sent again from when it's refused until it's taken, whatever else is sent.
   claim every name: SettingName {
