@@ -27,6 +27,8 @@ data Gap { first_missed: Size, alarm: Alarm, broken_needles: List<Size> }
 
 pub type State = ready(needle: Size) | needs_swap(Swap) | needs_thread(Alarm) | done | canceled
 
+// A break opens a `gap`, and the machine sews on. When it notices, it backs up, and the gap becomes
+// an `alarm`. That stops the job until the operator rethreads.
 pub type Job {
   pub readonly plan: Plan,
   pub readonly backup: Backup,
@@ -34,11 +36,14 @@ pub type Job {
   pub readonly next: Size = 0,  // the stitch that the needle makes next
   pub readonly is_canceled: Bool = false,
   pub readonly breaks: Size = 0,
-  is_joined: List<Bool>,  // for each stitch, whether thread has been sewn to it from the one before
+  // For each stitch, whether thread has been sewn to it from the one before. The log knows that
+  // too, but every break asks, and searching a long log for each of them would be too slow.
+  is_joined: List<Bool>,
   faults: Faults = Faults(),
   gap: Gap? = none,
   alarm: Alarm? = none,
 }
+  // ## The job follows the plan
   claim @next <= @plan.drops.size
 
   // The needle only goes down where the plan says, and never with the wrong color.
@@ -57,12 +62,16 @@ pub type Job {
     }
   }
 
+  // ## No stitch is left out
+
   // Nothing is missing behind the needle, apart from a gap that's about to be noticed.
   claim every stitch in 0..(@gap?.first_missed else @next) { is_sewn(@log, @plan, stitch) }
-  claim if @gap is some(gap) {
-    gap.first_missed < @next <= gap.alarm.noticed_at <= gap.first_missed + max_delay
-      and gap.alarm.noticed_at < @plan.drops.size
-      and @alarm is none
+
+  // The machine goes back to every stitch that it misses, or to one before it.
+  claim every index, stroke in @log {
+    stroke.is_caught
+      or (@gap?.first_missed else @next) <= stroke.stitch
+      or any later in index + 1..@log.size { @log[later].stitch <= stroke.stitch }
   }
 
   // The next stitch continues the thread, unless the machine has backed up to one that's sewn, or
@@ -73,33 +82,41 @@ pub type Job {
       or restarts_line(@log, @log.size, @plan, @next)
   }
 
-  claim @is_joined.size == @plan.drops.size
-  claim every stitch, is_joined in @is_joined {
-    if stitch > 0 and @plan.drops[stitch].link is :sew { is_joined == is_sewn(@log, @plan, stitch) }
+  // ## Before a break is noticed
+
+  // It will be noticed within a few stitches, and before the job ends.
+  claim if @gap is some(gap) {
+    gap.first_missed < @next <= gap.alarm.noticed_at <= gap.first_missed + max_delay
+      and gap.alarm.noticed_at < @plan.drops.size
+      and @alarm is none
   }
 
-  // The machine goes back to every stitch that it misses, or to one before it.
-  claim every index, stroke in @log {
-    stroke.is_caught
-      or (@gap?.first_missed else @next) <= stroke.stitch
-      or any later in index + 1..@log.size { @log[later].stitch <= stroke.stitch }
-  }
-
-  // It backs up by the count, and only goes further if it has to.
+  // The gap began on the needle's latest pass, and the needle that will be named did miss a stitch.
   claim if @gap is some(gap) {
     was_just_missed(@log, gap.first_missed) and @log.last()?.stitch == @next - 1
   }
+  claim if @gap is some(gap) { has_missed(@log, gap.alarm) }
+
+  // ## At the stop for a break
+
+  // The machine has backed up by the count, and only gone further if it had to.
   claim if @alarm is some(alarm) {
     @next == max(alarm.noticed_at - @backup, 0)
       or (@next < alarm.noticed_at - @backup and must_go_back_to(@log, @plan, @next))
   }
 
-  // The machine never stops for a needle that hasn't missed a stitch.
-  claim if @gap is some(gap) { has_missed(@log, gap.alarm) }
+  // It never stops for a needle that hasn't missed a stitch.
   claim if @alarm is some(alarm) { has_missed(@log, alarm) }
 
-  // A job that has stopped for a break always has stitches to go, so it can't pass for finished.
+  // The job still has stitches to go, so it can't pass for finished.
   claim if @alarm is not none { @next < @plan.drops.size }
+
+  // ## `is_joined` agrees with the log
+
+  claim @is_joined.size == @plan.drops.size
+  claim every stitch, is_joined in @is_joined {
+    if stitch > 0 and @plan.drops[stitch].link is :sew { is_joined == is_sewn(@log, @plan, stitch) }
+  }
 
 // Whether the alarm's needle had no thread at the stitch where it's noticed, or a few before.
 pub spec fn has_missed(log: [Stroke], alarm: Alarm) -> Bool {
