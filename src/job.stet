@@ -250,27 +250,40 @@ fn Job.make_stroke(edit self, needle: Size, color: Color) {
     and made.needle == needle
     and made.color == color
 
+  // Job's claims don't hold between these steps, so each is given just the fields that it needs.
   stitch = @next
   link = @next_link()
-  var is_caught = not (@gap?.broken_needles.has(needle) else false)
-  if is_caught and @faults.take_break(stitch) is some(delay) {
-    // The machine checks its threads after the last stitch, so a late break can't slip by.
-    alarm = Alarm { needle, noticed_at: min(stitch + delay, @plan.drops.size - 1) }
-    @gap = widen(@gap, stitch, alarm)
-    @breaks += 1
-    is_caught = false
-  }
+  if break_thread(edit @gap, edit @faults, @plan, stitch, needle) { @breaks += 1 }
 
-  if is_caught and link is :sew and @log.last()?.is_caught == true { @is_joined[stitch] = true }
-  @log.push(Stroke { stitch, needle, color, link, is_caught })
+  stroke = Stroke { stitch, needle, color, link, is_caught: not is_broken(@gap, needle) }
+  log_stroke(edit @log, edit @is_joined, stroke)
+
   if @gap is some(gap) and gap.alarm.noticed_at == stitch {
-    first = gap.first_missed
-    @next = back_up(gap, @backup, @plan.drops[first].link is :sew and not @is_joined[first])
+    @next = back_up(gap, @backup, @plan, @is_joined)
     @alarm = gap.alarm
     @gap = none
   } else {
     @next += 1
   }
+}
+
+fn is_broken(gap: Gap?, needle: Size) -> Bool { gap?.broken_needles.has(needle) else false }
+
+// Returns whether the needle's thread breaks at this stitch. If it's broken already, a break that
+// was asked for here waits for the next pass.
+fn break_thread(
+  edit gap: Gap?,
+  edit faults: Faults,
+  plan: Plan,
+  stitch: Size,
+  needle: Size,
+) -> Bool {
+  if is_broken(gap, needle) { return false }
+  delay = faults.take_break(stitch) else return false
+
+  // The machine checks its threads after the last stitch, so a late break can't slip by.
+  gap = widen(gap, stitch, Alarm { needle, noticed_at: min(stitch + delay, plan.drops.size - 1) })
+  true
 }
 
 // Adds a break at `stitch` to the gap. The alarm is raised when the first of its breaks is noticed.
@@ -289,10 +302,20 @@ fn widen(take gap: Gap?, stitch: Size, alarm: Alarm) -> Gap {
   }
 }
 
+fn log_stroke(edit log: List<Stroke>, edit is_joined: List<Bool>, take stroke: Stroke) {
+  if stroke.is_caught and stroke.link is :sew and log.last()?.is_caught == true {
+    is_joined[stroke.stitch] = true
+  }
+
+  log.push(stroke)
+}
+
 // Goes back by the count, or further if that wouldn't cover the gap. The thread is trimmed first,
 // so if the first missed stitch needs thread from the one before it, the gap begins with that one.
-fn back_up(gap: Gap, count: Backup, needs_joining: Bool) -> Size {
-  start_of_gap = if needs_joining { gap.first_missed - 1 } else { gap.first_missed }
+fn back_up(gap: Gap, count: Backup, plan: Plan, is_joined: [Bool]) -> Size {
+  first = gap.first_missed
+  needs_joining = plan.drops[first].link is :sew and not is_joined[first]
+  start_of_gap = if needs_joining { first - 1 } else { first }
   max(min(gap.alarm.noticed_at - count, start_of_gap), 0)
 }
 
