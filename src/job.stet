@@ -342,38 +342,41 @@ pub fn Job.note_new_spool(edit self, needle: Size) {
 
 pub fn Job.cancel(edit self) { @is_canceled = true }
 
-pub data Tally {
+// The counts in a job's REPORT.
+pub data Counts {
   sewn: Size,    // different stitches that are in the cloth
   resewn: Size,  // strokes that went over one of those again
   missed: Size,  // strokes that had no thread
+  breaks: Size,  // threads that broke
 }
 
 pub spec fn was_caught(log: [Stroke], stitch: Int) -> Bool {
   any stroke in log { stroke.stitch == stitch and stroke.is_caught }
 }
 
-pub fn Job.tally(self) -> Tally {
+pub fn Job.counts(self) -> Counts {
   // A stitch only counts as sewn if some stroke at it caught the thread.
   claim result.sewn == range_list(0, @plan.drops.size).count(stitch => was_caught(@log, stitch))
   claim result.missed == @log.count(stroke => not stroke.is_caught)
   claim result.sewn + result.resewn + result.missed == @log.size
+  claim result.breaks == @breaks
 
   var is_in_cloth = List.filled(@plan.drops.size, false)
-  var tally = Tally { sewn: 0, resewn: 0, missed: 0 }
+  var counts = Counts { sewn: 0, resewn: 0, missed: 0, breaks: @breaks }
   for index, stroke in @log {
     invariant every stitch, is_in in is_in_cloth { is_in == was_caught(@log[..index], stitch) }
-    invariant tally.sewn == is_in_cloth.count(is_in => is_in)
-    invariant tally.missed == @log[..index].count(each => not each.is_caught)
+    invariant counts.sewn == is_in_cloth.count(is_in => is_in)
+    invariant counts.missed == @log[..index].count(each => not each.is_caught)
 
     if not stroke.is_caught {
-      tally.missed += 1
+      counts.missed += 1
     } else if is_in_cloth[stroke.stitch] {
-      tally.resewn += 1
+      counts.resewn += 1
     } else {
-      tally.sewn += 1
+      counts.sewn += 1
       is_in_cloth[stroke.stitch] = true
     }
   }
 
-  tally
+  counts
 }

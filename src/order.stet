@@ -1,5 +1,5 @@
 // An order for a number of good napkins, and what it has taken so far.
-import ./job { is_sewn, Job, Tally, was_caught }
+import ./job { is_sewn, Job, Counts, was_caught }
 import ./refusal { Refusal }
 
 pub const max_ordered = 1_000
@@ -13,7 +13,7 @@ pub table Grade | word: Str {
 }
 
 // A napkin whose job has ended, with the counts from its report.
-pub data Napkin { grade: Grade, tally: Tally, breaks: Size }
+pub data Napkin { grade: Grade, counts: Counts }
 
 pub type Order {
   pub readonly ordered: Quantity,
@@ -34,11 +34,11 @@ pub spec fn has_room(order: Order) -> Bool {
 // Whether the napkin has the job's counts, and is good just if the job wasn't canceled. Then it has
 // every stitch in the cloth.
 pub spec fn is_napkin_of(napkin: Napkin, job: Job) -> Bool {
-  napkin.tally.sewn
+  napkin.counts.sewn
       == range_list(0, job.plan.drops.size).count(stitch => was_caught(job.log, stitch))
-    and napkin.tally.missed == job.log.count(stroke => not stroke.is_caught)
-    and napkin.tally.sewn + napkin.tally.resewn + napkin.tally.missed == job.log.size
-    and napkin.breaks == job.breaks
+    and napkin.counts.missed == job.log.count(stroke => not stroke.is_caught)
+    and napkin.counts.sewn + napkin.counts.resewn + napkin.counts.missed == job.log.size
+    and napkin.counts.breaks == job.breaks
     and (napkin.grade is :good) == not job.is_canceled
     and (napkin.grade is :spoiled
       or every stitch in 0..job.plan.drops.size { is_sewn(job.log, job.plan, stitch) })
@@ -78,7 +78,7 @@ pub fn Order.record(edit self, job: Job) {
 
   if job.is_canceled and job.log.is_empty() { return }  // The linen is unmarked.
   grade: Grade = if job.is_canceled { :spoiled } else { :good }
-  @napkins.push(Napkin { grade, tally: job.tally(), breaks: job.breaks })
+  @napkins.push(Napkin { grade, counts: job.counts() })
 }
 
 // `number` counts from 1.

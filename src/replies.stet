@@ -1,7 +1,7 @@
 // Words the replies. Callers count stitches and needles from 1.
 import ./design { Color, Link }
 import ./geometry { Point }
-import ./job { Alarm, Job, Stroke, Tally }
+import ./job { Alarm, Job, Stroke, Counts }
 import ./machine { Machine }
 import ./plan { Plan }
 import ./rack { Swap }
@@ -45,7 +45,7 @@ pub fn plan_listing(plan: Plan, machine: Machine) -> Text {
 
 // Lists what the needle did, in the words of the plan's listing.
 pub fn report(job: Job) -> Text {
-  var out = "OK stitches={job.plan.drops.size} {describe_counts(job.tally(), job.breaks)}\n"
+  var out = "OK stitches={job.plan.drops.size} {describe_counts(job.counts())}\n"
   for index, stroke in job.log {
     if index > 0 { out.add(link_line(stroke.link)) }
     if index == 0 or is_new_thread(job.log[index - 1], stroke) {
@@ -66,22 +66,20 @@ pub fn tally(machine: Machine) -> Text {
   var out = "OK ordered={order.ordered} good={order.count(:good)} spoiled={order.count(:spoiled)}"
   out.add(" left={order.left()} swaps={order.swaps}\n")
   for index, napkin in order.napkins {
-    out.add(
-      "NAPKIN {index + 1} {napkin.grade.word} {describe_counts(napkin.tally, napkin.breaks)}\n"
-    )
+    out.add("NAPKIN {index + 1} {napkin.grade.word} {describe_counts(napkin.counts)}\n")
   }
 
   if machine.is_busy() {
     job = machine.last_job()
-    out.add("NAPKIN {order.napkins.size + 1} SEWING {describe_counts(job.tally(), job.breaks)}\n")
+    out.add("NAPKIN {order.napkins.size + 1} SEWING {describe_counts(job.counts())}\n")
   }
 
   out.add("END")
   out
 }
 
-fn describe_counts(counts: Tally, breaks: Size) -> Text {
-  "sewn={counts.sewn} resewn={counts.resewn} missed={counts.missed} breaks={breaks}"
+fn describe_counts(counts: Counts) -> Text {
+  "sewn={counts.sewn} resewn={counts.resewn} missed={counts.missed} breaks={counts.breaks}"
 }
 
 fn is_new_thread(before: Stroke, stroke: Stroke) -> Bool {
