@@ -184,7 +184,7 @@ pub fn Job.check_under_way(self) {
 // The needle is chosen from the spools that are on the machine now. So it doesn't matter whether
 // the operator made the swaps that were planned, or the machine has backed up over one.
 // `napkins_after` only affects which spool a swap gives up.
-pub fn Job.state(self, rack: Rack, napkins_after: Size = 0) -> State {
+pub fn Job.state(self, rack: Rack, napkins_after: Size) -> State {
   // After a break, sewing resumes at or before the first stitch that's missing.
   claim if result is :needs_thread(_) {
     every stitch in 0..@next { is_sewn(@log, @plan, stitch) }
@@ -227,7 +227,7 @@ pub fn Job.sew(edit self, rack: Rack, count: Size) {
   claim identical(@plan, old @plan) and @backup == old @backup
   claim if not (old self).is_under_way() { identical(self, old self) }
   claim @log.size <= old @log.size + count
-  claim @log.size == old @log.size + count or @state(rack) is not :ready(_)
+  claim @log.size == old @log.size + count or @state(rack, napkins_after: 0) is not :ready(_)
 
   // The log only grows, and has the spool that was really on each needle.
   claim (old @log).is_prefix_of(@log)
@@ -236,7 +236,8 @@ pub fn Job.sew(edit self, rack: Rack, count: Size) {
   }
 
   for _ in 0..count {
-    :ready(needle) = @state(rack) else return
+    // The swap that a stop asks for is dropped here, so the napkins after this one don't matter.
+    :ready(needle) = @state(rack, napkins_after: 0) else return
     @make_stroke(needle, rack.spools[needle] else panic("a needle that's ready has a spool"))
   }
 }

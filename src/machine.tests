@@ -1,6 +1,5 @@
 // Runs generated jobs beside a plain model of the needles and the thread sensor.
 import ./design { Link }
-import ./job { State }
 import ./replies
 import ./samples { design_of, square_hoop }
 
@@ -117,7 +116,7 @@ fn take_step(edit machine: Machine, edit model: Model, step: Step) {
     } else {
       expect machine.load(needle, shade.name) fails :mid_thread
     }
-    :help => match state_of(machine) {
+    :help => match machine.state() {
       :needs_swap(swap) => {
         expect swap.remove == model.spools[swap.needle].map(shade => Text(shade.name))
         expect swap.load == model.shades[model.next - 1].name
@@ -132,11 +131,9 @@ fn take_step(edit machine: Machine, edit model: Model, step: Step) {
   }
 
   expect machine.last_job().next + 1 == model.next
-  expect (state_of(machine) is :needs_thread(_)) == (model.stop is not none)
+  expect (machine.state() is :needs_thread(_)) == (model.stop is not none)
   if model.stop is some(stop) { expect replies.status(machine) == stop }
 }
-
-fn state_of(machine: Machine) -> State { machine.last_job().state(machine.needles()) }
 
 table link_line(link: Link) -> Str {
   :sew  => ""
@@ -165,7 +162,7 @@ fn expect_same_napkin(edit machine: Machine, edit model: Model) {
     take_step(edit machine, edit model, :sew(12))
   }
 
-  expect state_of(machine) is :done
+  expect machine.state() is :done
   report = replies.report(machine.last_job())
   var thread = "", strokes = List<Text>(), held_at: Int? = none, joined = Set<Int>()
   for line in report.lines() {
@@ -256,7 +253,7 @@ test "a job with no breaks asks for the swaps that PLAN listed, and sews that li
   var asked = List<Text>()
   loop {
     machine.sew(30)
-    :needs_swap(swap) = state_of(machine) else break
+    :needs_swap(swap) = machine.state() else break
     asked.push("SWAP needle={swap.needle + 1} remove={swap.remove else "-"} load={swap.load}")
     machine.load(swap.needle + 1, swap.load)
   }

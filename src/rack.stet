@@ -90,7 +90,7 @@ spec fn next_use(later: [Color], color: Color) -> Int { later.find(color) else l
 pub data Assignment { needle: Size, swap: Swap? }
 
 // Returns an assignment for each block of one napkin.
-pub fn Rack.assign(self, colors: [Color], napkins_after: Size = 0) -> List<Assignment> {
+pub fn Rack.assign(self, colors: [Color], napkins_after: Size) -> List<Assignment> {
   claim result.size == colors.size
 
   var rack = copy self, assignments = List<Assignment>()

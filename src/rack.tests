@@ -1,7 +1,7 @@
 import random
 
 fn swaps(spools: List<Color?>, colors: [Color]) -> List<Swap> {
-  Rack(spools).assign(colors).filter_map(assignment => assignment.swap)
+  Rack(spools).assign(colors, napkins_after: 0).filter_map(assignment => assignment.swap)
 }
 
 expect swaps(["red", "blue"], ["blue", "red", "blue"]) == []
@@ -52,7 +52,7 @@ test "every job of six blocks in four colors gets the right spools, by the fewes
     expect swaps(spools, colors).size == fewest_swaps(spools, colors)
 
     var loaded = copy spools
-    for block, assignment in Rack(spools).assign(colors) {
+    for block, assignment in Rack(spools).assign(colors, napkins_after: 0) {
       if assignment.swap is some(swap) {
         expect loaded[swap.needle] == swap.remove
         loaded[swap.needle] = swap.load
