@@ -55,10 +55,10 @@ pub type Machine {
   job: Job? = none,  // the job that's under way, or else the last one
 }
   // A job only ever sews in the hoop that it was checked against.
-  claim if @job is some(job) and job.is_under_way() { @hoop == job.plan.hoop }
+  claim if under_way(@job) is some(job) { @hoop == job.plan.hoop }
 
   // And it sews the design that's set up, with that placement and those limits.
-  claim if @job is some(job) and job.is_under_way() {
+  claim if under_way(@job) is some(job) {
     @design is some(design)
       and job.plan.limits == @limits
       and job.plan.colors == design.colors
@@ -66,17 +66,21 @@ pub type Machine {
   }
 
   // It backs up by the count that's set.
-  claim if @job is some(job) and job.is_under_way() { job.backup == @backup }
+  claim if under_way(@job) is some(job) { job.backup == @backup }
 
   // So a command that has moved a job on can always give its status.
   claim if @job is not none { @rack is not none }
 
   // No napkin is sewn that the order has no use for.
-  claim if @job is some(job) and job.is_under_way() and @order is some(order) { has_room(order) }
+  claim if under_way(@job) is not none and @order is some(order) { has_room(order) }
 
   // Every napkin that's been sewn on is counted once, when its job ends. `set` and `spoil` have
   // claims of their own.
   claim every method except [set, spoil] { keeps_count(old self, self) }
+
+spec fn under_way(latest: Job?) -> Job? {
+  if latest is some(job) and job.is_under_way() { job } else { none }
+}
 
 // Whether the order's napkins are as they were, apart from that of a job that has just ended. A job
 // can't be replaced before then, or take up again afterward.
@@ -124,7 +128,7 @@ pub spec fn takes_setting(before: Machine, after: Machine, setting: Setting) -> 
 }
 
 pub fn Machine.set(edit self, take setting: Setting) {
-  claim fails == (old @job is some(job) and job.is_under_way())
+  claim fails == (old self).is_busy()
   claim if succeeds { takes_setting(old self, self, old setting) }
 
   @check_not_busy()
@@ -158,7 +162,12 @@ pub spec fn keeps_settings_but_rack_and_order(before: Machine, after: Machine) -
 
 pub fn Machine.note_refused(edit self, names: [SettingName]) { @to_resend.extend(names) }
 
-pub fn Machine.is_busy(self) -> Bool { @job is some(job) and job.is_under_way() }
+pub fn Machine.is_busy(self) -> Bool {
+  // Both the code and its claims call this, so a slip here would otherwise go unnoticed.
+  claim result == (under_way(@job) is not none)
+
+  @job?.is_under_way() else false
+}
 
 fn Machine.check_not_busy(self) {
   if @is_busy() { fail Refusal.busy }
@@ -199,7 +208,7 @@ pub fn Machine.plan(self) -> Plan {
 // Begins a job on a fresh napkin.
 pub fn Machine.start(edit self) {
   claim if fails { identical(self, old self) }
-  claim if old @job is some(job) and job.is_under_way() {
+  claim if (old self).is_busy() {
     fails Refusal.busy
   } else {
     (fails Refusal.resend(_)) == not @to_resend.is_empty()
@@ -207,9 +216,7 @@ pub fn Machine.start(edit self) {
 
   claim (fails Refusal.complete) == (@to_resend.is_empty() and is_complete(@order))
 
-  claim if succeeds {
-    @job is some(job) and job.is_under_way() and job.log.is_empty()
-  }
+  claim if succeeds { under_way(@job) is some(job) and job.log.is_empty() }
 
   @check_not_busy()
   @check_nothing_to_resend()
