@@ -177,10 +177,6 @@ pub fn Job.new(take plan: Plan, backup: Backup) -> Job {
 
 pub fn Job.is_under_way(self) -> Bool { not @is_canceled and @next < @plan.drops.size }
 
-pub fn Job.check_under_way(self) {
-  if not @is_under_way() { fail Refusal.missing("START") }
-}
-
 // The needle is chosen from the spools that are on the machine now. So it doesn't matter whether
 // the operator made the swaps that were planned, or the machine has backed up over one.
 // `napkins_after` only affects which spool a swap gives up.
@@ -322,7 +318,6 @@ fn back_up(gap: Gap, count: Backup, plan: Plan, is_joined: [Bool]) -> Size {
 
 // `number` counts from 1.
 pub fn Job.add_break(edit self, number: Int, delay: Delay) {
-  @check_under_way()
   if not (@next < number <= @plan.drops.size) {
     fail Refusal.range("the stitch", @next + 1, @plan.drops.size)
   }

@@ -10,6 +10,8 @@ import ./rack { Rack }
 import ./refusal { Refusal }
 import ./split { StitchLimit }
 
+const no_job = Refusal.missing("START")
+
 pub type Setting =
   | hoop(Hoop)
   | needles(Rack)
@@ -182,7 +184,7 @@ fn Machine.check_nothing_to_resend(self) {
 
 pub fn Machine.needles(self) -> read Rack { @rack else fail Refusal.missing("NEEDLES") }
 
-pub fn Machine.last_job(self) -> read Job { @job else fail Refusal.missing("START") }
+pub fn Machine.last_job(self) -> read Job { @job else fail no_job }
 
 pub fn Machine.current_order(self) -> read Order { @order else fail Refusal.missing("ORDER") }
 
@@ -226,29 +228,34 @@ pub fn Machine.start(edit self) {
   @job = Job(plan, @backup)
 }
 
-pub fn Machine.sew(edit self, count: Size) {
-  edit job = @job else fail Refusal.missing("START")
-  job.check_under_way()
-  job.sew(@rack else panic("a job can't start without needles"), count)
-  if not job.is_under_way() and edit @order is some(order) { order.record(job) }
-}
+pub fn Machine.sew(edit self, count: Size) { @work_on_job(:sew(count)) }
 
 // `number` counts from 1.
 pub fn Machine.add_break(edit self, number: Int, delay: Delay) {
-  edit job = @job else fail Refusal.missing("START")
-  job.add_break(number, delay)
+  @work_on_job(:add_break(number, delay))
 }
 
+pub fn Machine.cancel(edit self) { @work_on_job(:cancel) }
+
+type Work = sew(count: Size) | add_break(number: Int, delay: Delay) | cancel
+
+// A job can only end here, so this is the one place that counts its napkin.
+fn Machine.work_on_job(edit self, work: Work) {
+  edit job = @job else fail no_job
+  if not job.is_under_way() { fail no_job }
+  match work {
+    :sew(count) => job.sew(@rack else panic("a job can't start without needles"), count)
+    :add_break(number, delay) => job.add_break(number, delay)
+    :cancel => job.cancel()
+  }
+
+  if not job.is_under_way() and edit @order is some(order) { order.record(job) }
+}
+
+// This isn't one of the kinds of Work, since after a job has ended it gets `threaded`.
 pub fn Machine.rethread(edit self) {
-  edit job = @job else fail Refusal.missing("START")
+  edit job = @job else fail no_job
   job.rethread()
-}
-
-pub fn Machine.cancel(edit self) {
-  edit job = @job else fail Refusal.missing("START")
-  job.check_under_way()
-  job.cancel()
-  if edit @order is some(order) { order.record(job) }
 }
 
 // Whether the latest job was canceled.
