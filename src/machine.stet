@@ -202,6 +202,12 @@ pub fn Machine.plan(self) -> Plan {
 
   @check_nothing_to_resend()
   if @order is some(order) { order.check_not_complete() }
+  @make_plan()
+}
+
+// START and PLAN each make their own checks first. Only START gets `limit`, which comes after
+// `resend` and before any refusal from here.
+fn Machine.make_plan(self) -> Plan {
   hoop = @hoop else fail Refusal.missing("HOOP")
   design = @design else fail Refusal.missing("DESIGN")
   Plan(design, @placement, hoop, @limits)
@@ -223,7 +229,7 @@ pub fn Machine.start(edit self) {
   @check_not_busy()
   @check_nothing_to_resend()
   if @order is some(order) { order.check_room() }
-  plan = @plan()
+  plan = @make_plan()
   if @rack is none { fail Refusal.missing("NEEDLES") }
   @job = Job(plan, @backup)
 }
