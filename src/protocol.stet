@@ -157,9 +157,13 @@ fn parse_backup(arguments: [[u8]]) -> Backup {
   parse_number(count, "the count", 1, max_backup)
 }
 
+// The count for a SEW that gives none. A SEW stops whenever the machine backs up, so it never makes
+// more strokes than a plan may have stitches.
+const until_next_stop = design.max_stitches
+
 fn parse_sew(arguments: [[u8]]) -> Command {
   match arguments {
-    [] => :sew(design.max_stitches)
+    [] => :sew(until_next_stop)
     [count] => :sew(parse_number(count, "the count", 1, design.max_stitches))
     else => fail Refusal.usage("SEW [count]")
   }

@@ -48,6 +48,12 @@ pub fn Rack.swap_for(self, color: Color, later: [Color]) -> Swap {
     }
   }
 
+  // A spool's wait is the position in `later` where it's next needed, and the longest wait is given
+  // up. These three are past every position, and are ranked by which needle should be used first.
+  unneeded_wait = later.size
+  second_spool_wait = unneeded_wait + 1
+  empty_wait = unneeded_wait + 2
+
   var best: Size = 0, best_wait = -1
   for needle, spool in @spools {
     invariant best < @spools.size
@@ -55,9 +61,9 @@ pub fn Rack.swap_for(self, color: Color, later: [Color]) -> Swap {
     invariant every other in 0..needle { wait_of(@spools, other, later) <= best_wait }
 
     wait = match spool {
-      none => later.size + 2
-      some(loaded) if @needle_with(loaded) != needle => later.size + 1  // It's a second spool.
-      some(loaded) => later.find(loaded) else later.size
+      none => empty_wait
+      some(loaded) if @needle_with(loaded) != needle => second_spool_wait
+      some(loaded) => later.find(loaded) else unneeded_wait
     }
 
     if wait > best_wait {
