@@ -114,9 +114,7 @@ test "a shutdown doesn't wait for an idle client" {
 
 test "a shutdown waits under four seconds for a caller who isn't reading" {
   with_server(() => {
-    socket = net.connect("127.0.0.1", scenarios.port)
-    var machine = listener.wrap_outgoing(socket.id(), 60s)
-    send_napkins(edit machine, 3)
+    _unread = send_napkins(scenarios.port, 3)  // It stays connected until the test ends.
     wait(5m)
 
     since = checkpoint()
