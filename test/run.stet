@@ -166,8 +166,6 @@ fn main() {
   with_built_server(port => {
     _ = tasks.all(() => sew_largest_job(port), () => sew_napkins(port))
     answer_beside_long_jobs(port)
-
-    // These come last, since the listener makes new callers wait once it's been busy for a while.
     _ = tasks.all(() => quote_largest_order(port), () => sew_longest_order(port))
   })
 }
