@@ -1,25 +1,24 @@
 // Runs generated jobs beside a plain model of the needles and the thread sensor.
 import ./design { Link }
 import ./replies
-import ./samples { design_of, square_hoop }
+import ./samples { design_of, Few, square_hoop }
 
 // With few colors and needles, breaks often meet color changes, swaps and each other.
-type Shade = red | blue | gold
-type Few = Int where 1 <= it <= 3
-type Several = Int where 1 <= it <= 12
+type JobShade = red | blue | gold
+type StitchCount = Int where 1 <= it <= 12
 
-type Step =
-  | sew(Several)
-  | break_ahead(Several, Delay)
-  | load(needle: Few, shade: Shade)
+type JobStep =
+  | sew(StitchCount)
+  | break_ahead(StitchCount, Delay)
+  | load(needle: Few, shade: JobShade)
   | help  // The operator does what the machine asks.
 
 // Stitch n is at x = n, `shades[n - 1]` is its color, and `links[n - 1]` is how the design gets to
 // it.
 data Model {
-  shades: List<Shade>,
+  shades: List<JobShade>,
   links: List<Link>,
-  spools: List<Shade?>,
+  spools: List<JobShade?>,
   backup: Int? = none,  // This is none if the caller never sends BACKUP.
   next: Int = 1,
   breaks: List<(Int, Delay)> = [],
@@ -89,13 +88,13 @@ fn Model.report(self) -> Text {
   "OK stitches={@shades.size} {counts} breaks={@break_count}\n{@listing}END"
 }
 
-fn load_both(edit machine: Machine, edit model: Model, needle: Int, shade: Shade) {
+fn load_both(edit machine: Machine, edit model: Model, needle: Int, shade: JobShade) {
   machine.load(needle, shade.name)
   model.spools[needle - 1] = shade
   model.broken.swap_remove(needle - 1)
 }
 
-fn take_step(edit machine: Machine, edit model: Model, step: Step) {
+fn take_step(edit machine: Machine, edit model: Model, step: JobStep) {
   match step {
     :sew(count) => if model.next > model.shades.size {
       expect machine.sew(count) fails :missing(_)
@@ -199,12 +198,12 @@ fn expect_same_napkin(edit machine: Machine, edit model: Model) {
   }
 }
 
-type Blocks = List<(Link, Shade, Several)> where 1 <= it.size <= 10
+type Blocks = List<(Link, JobShade, StitchCount)> where 1 <= it.size <= 10
 
 test "a job agrees with the model, and leaves no gap" (
   blocks: Blocks,
   needles: Few,
-  steps: List<Step>,
+  steps: List<JobStep>,
 ) {
   expect_same_job(blocks, needles, none, steps)
 }
@@ -215,12 +214,12 @@ test "a job with any BACKUP agrees with the model, and leaves no gap" (
   needles: Few,
   short: Few,
   backup: Backup?,
-  steps: List<Step>,
+  steps: List<JobStep>,
 ) {
   expect_same_job(blocks, needles, backup else short, steps)
 }
 
-fn expect_same_job(blocks: Blocks, needles: Few, backup: Backup?, steps: [Step]) {
+fn expect_same_job(blocks: Blocks, needles: Few, backup: Backup?, steps: [JobStep]) {
   shades = blocks.flat_map(((_, shade, length)) => List.filled(length, shade))
   links = blocks.flat_map(((link, _, length)) => [link] + List.filled(length - 1, Link.sew))
   var model = Model { shades, links, spools: List.filled(needles, none), backup }
@@ -233,11 +232,11 @@ fn expect_same_job(blocks: Blocks, needles: Few, backup: Backup?, steps: [Step])
   expect_same_napkin(edit machine, edit model)
 }
 
-type Shades = List<Shade> where 1 <= it.size <= 30
+type JobShades = List<JobShade> where 1 <= it.size <= 30
 
 // rack.tests shows that PLAN's swaps are the fewest, and this that they're the ones asked for.
 test "a job with no breaks asks for the swaps that PLAN listed, and sews that listing" (
-  shades: Shades,
+  shades: JobShades,
   needles: Few,
   backup: Backup?,
 ) {
@@ -264,7 +263,20 @@ test "a job with no breaks asks for the swaps that PLAN listed, and sews that li
 }
 
 test "every pair of breaks in a short job is covered" {
-  shades: List<Shade> = [:red, :red, :red, :red, :red, :red, :red, :blue, :blue, :gold, :red, :red]
+  shades: List<JobShade> = [
+    :red,
+    :red,
+    :red,
+    :red,
+    :red,
+    :red,
+    :red,
+    :blue,
+    :blue,
+    :gold,
+    :red,
+    :red,
+  ]
   needles = each(1, 2, 3)
   backup: Backup? = each(none, some(1), some(3))
   for first in 0..12 * 6 {

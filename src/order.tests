@@ -5,27 +5,26 @@ import ./faults { Delay }
 import ./machine { Machine }
 import ./rack { Rack }
 import ./replies
-import ./samples { design_of, square_hoop }
+import ./samples { design_of, Few, square_hoop }
 
-type Shade = red | blue | gold | rose
-type Few = Int where 1 <= it <= 3
-type Several = Int where 1 <= it <= 5
-type Shades = List<Shade> where 1 <= it.size <= 6
-type Spools = List<Shade?> where 1 <= it.size <= 3
+type OrderShade = red | blue | gold | rose
+type NapkinCount = Int where 1 <= it <= 5
+type OrderShades = List<OrderShade> where 1 <= it.size <= 6
+type Spools = List<OrderShade?> where 1 <= it.size <= 3
 type Number = Int where 0 <= it <= 4
 
-type Step =
-  | order(Several?)
-  | design(Shades)
+type OrderStep =
+  | order(NapkinCount?)
+  | design(OrderShades)
   | start
   | sew(Few)
   | finish  // The operator starts a job if there's none, and helps it to its end.
   | break_next(Delay)
-  | load(needle: Few, shade: Shade)
+  | load(needle: Few, shade: OrderShade)
   | cancel
   | spoil(Number)
 
-type Steps = List<Step> where it.size <= 40
+type OrderSteps = List<OrderStep> where it.size <= 40
 
 // `counts` is the end of the first line of the napkin's REPORT.
 data Linen { word: Text, counts: Text }
@@ -33,13 +32,13 @@ data Linen { word: Text, counts: Text }
 // Each stitch of the design has its color in `shades`.
 data Shop {
   machine: Machine,
-  shades: List<Shade>,
+  shades: List<OrderShade>,
   ordered: Int? = none,
   napkins: List<Linen> = [],
   loads: Int = 0,
 }
 
-fn Shop.new(spools: [Shade?], shades: [Shade]) -> Shop {
+fn Shop.new(spools: [OrderShade?], shades: [OrderShade]) -> Shop {
   var shop = Shop { machine: Machine(), shades: [] }
   shop.machine.set(:hoop(square_hoop))
   shop.machine.set(:needles(Rack(spools.map(spool => spool.map(shade => Color(shade.name))))))
@@ -65,7 +64,7 @@ fn field(reply: Str, name: Str) -> Int {
   word?.trim_prefix("{name}=").to_int() else panic("no {name} in {reply}")
 }
 
-fn Shop.take_step(edit self, step: Step) {
+fn Shop.take_step(edit self, step: OrderStep) {
   match step {
     :order(count) => if not @is_sewing() {
       @machine.set(:order(count.map(ordered => Order(ordered))))
@@ -188,9 +187,9 @@ fn Shop.needle_to_give_up(self, next: Int) -> Int {
 
 test "an order agrees with the model, and ends with just the good napkins that were ordered" (
   spools: Spools,
-  shades: Shades,
+  shades: OrderShades,
   ordered: Few,
-  steps: Steps,
+  steps: OrderSteps,
 ) {
   var shop = Shop(spools, shades)
   shop.take_step(:order(ordered))
@@ -202,8 +201,8 @@ test "an order agrees with the model, and ends with just the good napkins that w
 
 test "an order with no mishaps makes the swaps that PLAN lists, and as many as it quotes" (
   spools: Spools,
-  shades: Shades,
-  ordered: Several,
+  shades: OrderShades,
+  ordered: NapkinCount,
 ) {
   var shop = Shop(spools, shades)
   shop.take_step(:order(ordered))

@@ -3,6 +3,8 @@ import ./design { Design, Draft }
 import ./hoop { Hoop, Rectangle }
 import ./protocol
 
+pub type Few = Int where 1 <= it <= 3
+
 pub const square_hoop = Hoop.rectangle(Rectangle { width: 1000, height: 1000, corner: 0 })
 
 // Takes the lines of a design, with semicolons between them.
