@@ -1,14 +1,16 @@
 # Monogram embroidery machine
 
-A simulated multi-needle embroidery machine, for testing job software without wasting linen. Send it a hoop, the loaded threads and a stitch list over TCP. It places the design, splits long stitches, inserts trims and plans spool swaps. Tell it where to break a thread, and it notices late, backs up and reports what was really sewn.
+This is a simulated multi-needle embroidery machine, which lets a shop test its job software without wasting linen. You send it a hoop, the loaded threads and a stitch list over TCP. It places the design, splits long stitches, inserts trims and plans spool swaps. If you tell it where to break a thread, it notices late, backs up and reports what was really sewn.
+
+## Sewing a napkin
+Build the server, and start it:
 
     stet build
     tmp/main --listen 127.0.0.1:7070
 
 Each connection has its own machine, in memory, which is gone when the connection closes. There's no sign-in, so listen only where you trust the callers.
 
-## An example
-This sews a gold L with a navy dot on a one-needle machine, and the gold breaks on its last stitch. Type the lines marked `>` into any TCP client.
+This example sews a gold L with a navy dot on a one-needle machine, and the gold breaks on its last stitch. Connect with any TCP client, such as `nc 127.0.0.1 7070`, and type the lines that are marked `>`, without that mark. The other lines are the server's replies.
 
 ```text
 > HOOP ROUND 1000
@@ -87,19 +89,21 @@ END
 ## The protocol
 A command is a line of words. The reply is `OK …`, or `ERR word explanation`, and then nothing has changed, except that a refused setting has to be sent again. Lengths are whole tenths of a millimeter, from the hoop's center, with x to the right and y up. Stitches and needles count from 1.
 
-| Setting up | |
+### Setting up
+| Command | What it does |
 |-|-|
-| `HOOP RECT width height [corner]`, `HOOP OVAL width height`, `HOOP ROUND diameter` | The hoop's opening. `corner` is a radius. The needle has to stay more than 1 mm from the hoop. |
-| `NEEDLES color …` | A word for each needle: its thread, or `-` for none. |
-| `DESIGN`, its lines, `END` | The lines are `COLOR name`, `STITCH x y`, `JUMP` (move to the next stitch without sewing) and `TRIM` (cut the thread first). The one reply comes after `END`, even if the `DESIGN` line itself is refused. |
+| `HOOP RECT width height [corner]`, `HOOP OVAL width height`, `HOOP ROUND diameter` | Gives the hoop's opening. `corner` is a radius. The needle has to stay more than 1 mm from the hoop. |
+| `NEEDLES color …` | Gives a word for each needle: its thread, or `-` for none. |
+| `DESIGN`, its lines, `END` | Sends the design. The lines are `COLOR name`, `STITCH x y`, `JUMP` (move to the next stitch without sewing) and `TRIM` (cut the thread first). The one reply comes after `END`, even if the `DESIGN` line itself is refused. |
 | `PLACE x y degrees` | Turns the design counterclockwise about its own origin, and puts that origin at x y. It replaces the last `PLACE`. |
 | `SET MAX-STITCH length` | Longer stitches are split evenly. It starts at 70. |
 | `SET MAX-JUMP length` | Longer jumps are trimmed, as is every color change. It starts at 30. |
 | `ORDER count`, `ORDER NONE` | Begins an order for 1 to 1,000 good napkins, or goes back to having none. It replaces the last order and its counts, even if it's for the same number. |
-| `BACKUP count` | How many stitches the machine backs up after a break, from 1 to 20. It starts at 6. |
+| `BACKUP count` | Sets how many stitches the machine backs up after a break, from 1 to 20. It starts at 6. |
 | `PLAN` | Lists what `START` would sew, through a line `END`. |
 
-| Sewing | |
+### Sewing
+| Command | What it does |
 |-|-|
 | `START` | Checks the whole design against the hoop, and begins a fresh napkin. The setup is then fixed until the job ends. |
 | `SEW [count]` | Sews that many stitches, or until the job ends or needs the operator. At a stop for a swap or a break, it repeats that stop. |
@@ -112,21 +116,62 @@ A command is a line of words. The reply is `OK …`, or `ERR word explanation`, 
 | `SPOIL napkin` | Marks one of the order's napkins as spoiled, at any time after its job has ended. |
 | `TALLY` | Gives the order's counts, and then each napkin's as in its `REPORT`, through a line `END`. A napkin is `GOOD`, `SPOILED` or `SEWING`. `swaps` counts every `LOAD` taken since the `ORDER`, even between jobs or of the color that's already there. It doesn't count `NEEDLES`. |
 
-A job is under way from `START` until it's done or canceled, even while it's stopped for a swap or a break. When none is, `SEW`, `BREAK` and `CANCEL` get `ERR missing`, though a mistake in `SEW`'s count gets its own refusal first. `STATUS` and `REPORT` still describe the latest job.
+### When a job is under way
+A job is under way from `START` until it's done or canceled, even while it's stopped for a swap or a break.
 
-The machine backs up `BACKUP` stitches from the one where it notices a break, but never past stitch 1. A count under 6 can be too short for a break that's noticed late, and then it goes just far enough to leave no gap. With `BACKUP 2` and `BREAK 10 5`, it notices at 15 and resumes at 9, or at 10 if no thread has to be sewn from 9 to 10.
+When no job is under way, `SEW`, `BREAK` and `CANCEL` get `ERR missing`, though a mistake in `SEW`'s count gets its own refusal first. `STATUS` and `REPORT` still describe the latest job.
 
-The eight settings are `HOOP`, `NEEDLES`, `DESIGN`, `PLACE`, `MAX-STITCH`, `MAX-JUMP`, `ORDER` and `BACKUP`. One that's refused for any reason, even `busy`, has to be sent again, and only that same setting being taken, with any value, clears that. A refused `SET` counts for the limit that its second word names, or for both if it names neither. Until then, `START` and `PLAN` answer `ERR resend` and the names of all such settings in that order, as in `ERR resend NEEDLES PLACE`. That comes before `missing` and `hoop`, but after `usage` and `START`'s `busy`. A job under way carries on.
+### Backing up after a break
+The machine backs up `BACKUP` stitches from the one where it notices a break, but never past stitch 1.
 
-In an order, each `START` begins the next napkin, numbered from 1, and the other settings may change between napkins. A napkin is good once its job is `DONE`. A canceled one is spoiled if the needle went down at all, even with no thread. Otherwise the next takes its number. The napkins left are the number ordered, less the good ones. When none is left, `START` and `PLAN` get `ERR complete`, until a `SPOIL` opens the order again. Otherwise `START` gets `ERR limit` once the order has 2,000 napkins. Both come after `resend` and before `hoop`.
+A count under 6 can be too short for a break that's noticed late, and then the machine goes just far enough to leave no gap. With `BACKUP 2` and `BREAK 10 5`, it notices at 15 and resumes at 9. It resumes at 10 if no thread has to be sewn from 9 to 10.
 
-To choose the spool that a swap gives up, the machine looks through the rest of this napkin, and then through the order's others that are left, taking them all to have this design. `PLAN` still lists one napkin, and its first line ends with `left=N order-swaps=K`, where K is the number of swaps that the N napkins left would take, from the spools that are on now.
+### Orders
+In an order, each `START` begins the next napkin. Napkins are numbered from 1, and the other settings may change between them.
 
-The word after `ERR` is `usage`, `range`, `color`, `empty`, `limit`, `resend`, `complete`, `missing`, `hoop`, `busy` or `threaded`. The server closes the connection after `unknown` (no such command), `line` (over 8,192 bytes) and `full` (no room for another caller).
+- A napkin is good once its job is `DONE`.
+- A canceled napkin is spoiled if the needle went down at all, even with no thread. Otherwise the next napkin takes its number.
+- The napkins left are the number ordered, less the good ones.
+- When none is left, `START` and `PLAN` get `ERR complete`, until a `SPOIL` opens the order again.
+- If some are left but the order already has 2,000 napkins, `START` gets `ERR limit`.
 
-You may send commands ahead of their replies. You keep your machine if, within 15 minutes of each command, you've read its reply and sent the next one, however much was waiting. A caller who neither reads nor sends is disconnected after about that long, and one who is silent partway through a line or a design after a minute. While replies are piled up, the server takes no more commands, so sending more doesn't earn more time, and a caller with much to send has to read as it sends. After `unknown` or `line`, or once you've closed your sending side, you have the same 15 minutes to read what's left.
+Both of those refusals come after `resend` and before `hoop`.
 
-A job may have 500,000 stitches after splitting, 1,000 blocks of color, 64 needles and 10,000 breaks. A hoop may be 2 m across, and a coordinate up to 10 m. The server allows 160 MB for each connection, however small its designs, and takes as many as fit in half of its memory. So a server with 1 GB takes three callers.
+### Swaps in an order
+To choose the spool that a swap gives up, the machine looks through the rest of this napkin, and then through the order's others that are left. It takes them all to have this design.
+
+`PLAN` still lists one napkin, and its first line ends with `left=N order-swaps=K`. K is the number of swaps that the N napkins left would take, from the spools that are on now.
+
+### Refusals
+After most refusals you can carry on. For those, the word after `ERR` is `usage`, `range`, `color`, `empty`, `limit`, `resend`, `complete`, `missing`, `hoop`, `busy` or `threaded`.
+
+The server closes the connection after the other three:
+
+- `unknown` means that there's no such command.
+- `line` means that a line had over 8,192 bytes.
+- `full` means that there's no room for another caller.
+
+### Sending a refused setting again
+The eight settings are `HOOP`, `NEEDLES`, `DESIGN`, `PLACE`, `MAX-STITCH`, `MAX-JUMP`, `ORDER` and `BACKUP`. One that's refused for any reason, even `busy`, has to be sent again.
+
+- Only that same setting being taken clears the refusal. Any value will do.
+- A refused `SET` counts for the limit that its second word names, or for both if it names neither.
+- While any settings have to be sent again, `START` and `PLAN` answer `ERR resend` and their names, in the order above, as in `ERR resend NEEDLES PLACE`.
+- That refusal comes before `missing` and `hoop`, but after `usage` and `START`'s `busy`.
+- A job that's under way carries on.
+
+### Sending ahead, and timeouts
+You may send commands ahead of their replies. You keep your machine if, within 15 minutes of each command, you've read its reply and sent the next one, however much was waiting.
+
+- A caller who neither reads nor sends is disconnected after about 15 minutes.
+- A caller who is silent partway through a line or a design is disconnected after a minute.
+- While replies are piled up, the server takes no more commands. So sending more doesn't earn more time, and a caller with much to send has to read as it sends.
+- After `unknown` or `line`, or once you've closed your sending side, you have the same 15 minutes to read what's left.
+
+### Limits
+A job may have 500,000 stitches after splitting, 1,000 blocks of color, 64 needles and 10,000 breaks. A hoop may be 2 m across, and a coordinate up to 10 m.
+
+The server allows 160 MB for each connection, however small its designs, and takes as many as fit in half of its memory. So a server with 1 GB takes three callers.
 
 ## What's proved
 These hold for every input. They don't rule out a panic: indexes and arithmetic are checked as the server runs, and a failed check ends that connection.
@@ -149,19 +194,49 @@ The proofs are about the machine's own records: its setup, the plan, and a job's
 - **Completing an order.** An order never has more good napkins than were ordered, or more than 2,000 in all. Unless a setting has to be sent again, `START` and `PLAN` get `complete` just when it has as many as were ordered. That `START` gets `limit` no sooner than it should is only tested.
 
 ## What's only tested
-Besides the gaps that are named above:
+The gaps that are named above are only tested, and so is everything below.
 
-- That the angle is read as it's written, and that its sine and cosine are right, for every angle that can be given.
-- That a mistake in a command's arguments gets one refusal, which words `SPOIL` takes for numbers, that a design's lines are collected through `END`, and the limits and the timeouts for silent callers and for a shutdown.
-- Which settings a refused line counts for, and that `ERR resend` names just those. With generated settings, mistakes and jobs, every other reply is compared with that of a caller who sent no refused setting.
-- That a design which fits isn't refused for its size, and that a stitch isn't split into many more pieces than it needs.
-- That the planned swaps are the fewest, against a search of every choice in small jobs and in some of 1,000 blocks, and that a job with no breaks asks for just those.
-- That a whole order takes the fewest swaps, against the same searches, and as many as `PLAN` quotes. A plain model of generated orders, with breaks, cancels, spoiled napkins and new designs, predicts each swap's needle and the whole `TALLY`.
-- That jobs finish, which of several breaks a stop names, the report's `breaks`, and when `LOAD` is refused. A plain model predicts these, each stop and the whole report, with generated breaks, `BACKUP` counts and operator mistakes.
-- That `BACKUP` starts at 6, and makes no difference to `PLAN`'s listing or to a job with no breaks.
-- That the machine sews with the spools that are on it.
-- That a caller who reads late or slowly, within 15 minutes, loses no reply and keeps its order. Generated callers run on a simulated network. On the built server, test/closing.stet waits a few seconds, and slow/late_reading.stet nearly the whole time. The gate leaves that one out, so run it by `stet build`, and then `PROGRAM=$PWD/tmp/main PORT=7071 stet run slow/late_reading.stet`.
-- That callers' machines are separate. On the built server (test/run.stet), the largest job with `BACKUP` 1, 6 and 20, the largest order's quote and its time, the longest order, and that other callers are served during a long `SEW`.
+- **Angles.** For every angle that can be given, tests check that it's read as it's written, and that its sine and cosine are right.
+- **Reading requests.** Tests check that a mistake in a command's arguments gets one refusal, which words `SPOIL` takes for numbers, and that a design's lines are collected through `END`.
+- **Limits and timeouts.** Tests check the limits, and the timeouts for silent callers and for a shutdown.
+- **Sending again.** Tests check which settings a refused line counts for, and that `ERR resend` names just those. With generated settings, mistakes and jobs, every other reply is compared with that of a caller who sent no refused setting.
+- **Fitting and splitting.** Tests check that a design which fits isn't refused for its size, and that a stitch isn't split into many more pieces than it needs.
+- **A job's swaps.** The planned swaps are compared with the fewest that a search of every choice finds, in small jobs and in some of 1,000 blocks. Tests also check that a job with no breaks asks for just those swaps, and that the machine sews with the spools that are on it.
+- **An order's swaps.** The same searches check that a whole order takes the fewest swaps, and tests check that it takes as many as `PLAN` quotes. A plain model of generated orders, with breaks, cancels, spoiled napkins and new designs, predicts each swap's needle and the whole `TALLY`.
+- **Jobs with breaks.** A plain model predicts that jobs finish, which of several breaks a stop names, the report's `breaks`, and when `LOAD` is refused. It also predicts each stop and the whole report, with generated breaks, `BACKUP` counts and operator mistakes.
+- **`BACKUP`.** Tests check that it starts at 6, and makes no difference to `PLAN`'s listing or to a job with no breaks.
+- **Reading late.** Tests check that a caller who reads late or slowly, within 15 minutes, loses no reply and keeps its order. Generated callers run on a simulated network. On the built server, test/closing.stet waits a few seconds, and slow/late_reading.stet waits nearly the whole time.
+- **Several callers.** Tests check that callers' machines are separate. On the built server, test/run.stet checks that other callers are served during a long `SEW`.
+- **The largest sizes.** test/run.stet also sews the largest job with `BACKUP` 1, 6 and 20, checks the largest order's quote and its time, and sews the longest order.
+
+## Running the checks
+These two commands prove the claims and run the tests, and a change has to pass both:
+
+    stet prove --thorough
+    stet test --thorough --scripts
+
+They leave out slow/late_reading.stet, which takes 15 minutes. Run it after any change to how a connection is closed:
+
+    stet build
+    PROGRAM=$PWD/tmp/main PORT=7071 stet run slow/late_reading.stet
 
 ## The code
-talk.stet reads commands with protocol.stet, runs them on a machine.stet, and answers with replies.stet. plan.stet turns a design.stet into stitches, with placement.stet, split.stet and hoop.stet. job.stet sews them, with the spools in rack.stet and the breaks in faults.stet. order.stet counts the napkins of the jobs that have ended.
+The modules in src/ are listed here in the order that a request reaches them.
+
+| Module | What it does |
+|-|-|
+| main.stet | Starts the listener. |
+| connections.stet | Sets the timeouts, and keeps a connection open until its last replies are delivered. |
+| talk.stet | Answers one caller's lines in turn, and notes which settings were refused. |
+| protocol.stet | Parses a line into a command, or into an instruction of a design. |
+| reading.stet | Reads a design's lines through `END`. |
+| commands.stet | Runs one command on the machine. |
+| machine.stet | Holds one caller's setup, job and order. |
+| design.stet | Holds a stitch list as it was sent. |
+| plan.stet | Turns a design into the stitches to sew, with placement.stet, split.stet, hoop.stet and geometry.stet. |
+| job.stet | Sews a plan, with the spools in rack.stet and the breaks in faults.stet. |
+| order.stet | Counts the napkins of the jobs that have ended. |
+| replies.stet | Words the replies that begin with `OK`. |
+| refusal.stet | Words the replies that begin with `ERR`. |
+
+A module's own tests are beside it, and share src/samples.tests. The tests of the protocol are in src/scenes/, with a file for each topic, and they run the whole server on a simulated network and clock. The scripts in test/ and slow/ run the built server, and talk to it through test/client.stet.
