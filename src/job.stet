@@ -252,8 +252,9 @@ fn Job.make_stroke(edit self, needle: Size, color: Color) {
   link = @next_link()
   if break_thread(edit @gap, edit @faults, @plan, stitch, needle) { @breaks += 1 }
 
-  stroke = Stroke { stitch, needle, color, link, is_caught: not is_broken(@gap, needle) }
-  log_stroke(edit @log, edit @is_joined, stroke)
+  is_caught = not is_broken(@gap, needle)
+  if is_caught and joins_last(@log, link) { @is_joined[stitch] = true }
+  @log.push(Stroke { stitch, needle, color, link, is_caught })
 
   if @gap is some(gap) and gap.alarm.noticed_at == stitch {
     @next = back_up(gap, @backup, @plan, @is_joined)
@@ -299,13 +300,8 @@ fn widen(take gap: Gap?, stitch: Size, alarm: Alarm) -> Gap {
   }
 }
 
-fn log_stroke(edit log: List<Stroke>, edit is_joined: List<Bool>, take stroke: Stroke) {
-  if stroke.is_caught and stroke.link is :sew and log.last()?.is_caught == true {
-    is_joined[stroke.stitch] = true
-  }
-
-  log.push(stroke)
-}
+// Whether a stroke that catches would sew thread to its stitch from the log's last one.
+fn joins_last(log: [Stroke], link: Link) -> Bool { link is :sew and log.last()?.is_caught == true }
 
 // Goes back by the count, or further if that wouldn't cover the gap. The thread is trimmed first,
 // so if the first missed stitch needs thread from the one before it, the gap begins with that one.
