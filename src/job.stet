@@ -314,6 +314,8 @@ fn back_up(gap: Gap, count: Backup, plan: Plan, is_joined: [Bool]) -> Size {
 
 // `number` counts from 1.
 pub fn Job.add_break(edit self, number: Int, delay: Delay) {
+  proved require @is_under_way()
+
   if not (@next < number <= @plan.drops.size) {
     fail Refusal.range("the stitch", @next + 1, @plan.drops.size)
   }
